@@ -1,0 +1,94 @@
+// What one fragment's points say about its rim.
+import ../geometry/arc { Arc }
+import ../geometry/curve { Circle, Curve }
+import ../geometry/fitting
+import ../geometry/point { Point }
+import ./lengths { Band, Diameter, Length, Mm, circumference, to_float, widest_rim }
+
+// How far from the true edge a point may have been put, in millimeters.
+pub type Tolerance = Decimal(2) where 0.05 <= it <= 5.0, "must be from 0.05 to 5 mm"
+
+pub fn in_mm(error: Tolerance) -> F64 { F64(error.units) / 100.0 }
+
+// A fragment that's under this many measuring errors across is just a smudge of points.
+const least_span = 8.0
+
+pub data Measurement {
+  band: Band,
+  length: Length,
+  closest: Circle,
+  narrowest: Circle,
+  widest: Circle,
+} where length <= circumference(band.high)
+
+pub type Reason =
+  | too_few
+  | too_short
+  | too_straight(narrowest: Circle?)
+  | scattered(needed_error: F64)
+  | ambiguous
+
+pub type Finding = measured(Measurement) | undetermined(Reason)
+
+pub fn measure(points: [Point], tolerance: Tolerance) -> Finding {
+  :measured(bound(points, in_mm(tolerance)) catch reason { return :undetermined(reason) })
+}
+
+// The arc that misses the points by least. It takes three points to have one.
+pub fn best_arc(points: [Point]) -> Arc? {
+  if has_three(points) { Arc.along(fitting.closest(points), points) } else { none }
+}
+
+fn bound(points: [Point], error: F64) -> Measurement {
+  if not has_three(points) { fail Reason.too_few }
+  if points.all(a => points.all(b => a.distance_to(b) < least_span * error)) {
+    fail Reason.too_short
+  }
+
+  best = fitting.closest(points)
+  scattered = Reason.scattered(max(best.worst_miss(points), error + 0.01))
+  loosest = fitting.widest(points, error) else fail scattered
+  tightest = fitting.narrowest(points, error)
+  (:circle(closest), :circle(widest), some(narrowest)) =
+    (best, loosest, tightest) else fail Reason.too_straight(tightest)
+  if widest.diameter() > to_float(widest_rim) { fail Reason.too_straight(tightest) }
+
+  band = band_between(narrowest, widest) else fail scattered
+  miss = best.worst_miss(points)
+  if not [narrowest, widest].all(end => is_joined(closest, miss, end, error)) {
+    fail Reason.ambiguous
+  }
+
+  length = min(rounded(Arc.along(best, points).length()), circumference(band.high))
+  Measurement { band, length, closest, narrowest, widest }
+}
+
+fn has_three(points: [Point]) -> Bool {
+  first = points.first() else return false
+  second = first.farthest_of(points)
+  points.any(point => min(point.distance_to(first), point.distance_to(second)) > 0.005)
+}
+
+// Both ends are rounded inward, so that the band has no diameter that the points rule out.
+fn band_between(narrowest: Circle, widest: Circle) -> Band? {
+  low = try Diameter.of(try Mm.from_float(narrowest.diameter().round_to(6), :ceiling))
+  high = try Diameter.of(try Mm.from_float(widest.diameter().round_to(6), :floor))
+  if low <= high { Band { low, high } } else { none }
+}
+
+// Whether every diameter between two circles that fit is sure to fit as well. It may not, since
+// points in a clump can be read as two quite different arcs with nothing between them.
+//
+// Scale a circle's equation so that its slope is 1 on the circle. Fitting is then linear in the
+// coefficients, so any blend of the two equations fits too, but for the scaling that it needs.
+// That grows with the angle at which the circles cross, and the closer one's spare room pays for
+// it as long as its miss is within the error times that angle's cosine.
+fn is_joined(closest: Circle, miss: F64, end: Circle, error: F64) -> Bool {
+  (a, b, apart) = (closest.radius, end.radius, closest.center.distance_to(end.center))
+  cosine = min(1.0, (a * a + b * b - apart * apart) / (2.0 * a * b))
+  miss + (error * error - miss * miss) / (2.0 * a) <= error * cosine
+}
+
+pub fn rounded(length: F64) -> Mm {
+  Mm.units((length * 10.0).round().to_int_clamped(0, 1_000_000))
+}
