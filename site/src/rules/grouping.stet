@@ -1,0 +1,129 @@
+// The rules of a group, which stands for one vessel.
+import ./lengths { Band, Diameter, Length, Mm, Percent, circumference, least_diameter }
+
+// A measurable fragment, as grouping sees it. `reading` is the diameter that was recorded for it.
+pub data Piece { id: Int, ware: Text, band: Band, length: Length, reading: Diameter }
+  where length <= circumference(band.high)
+
+// `band` has the diameters that all the pieces allow, and `length` is their total.
+pub type Group {
+  pub readonly ware: Text,
+  pub readonly pieces: List<Piece>,
+  pub readonly band: Band,
+  pub readonly length: Length,
+}
+  claim @pieces.size > 0
+  claim every piece in @pieces { piece.ware == @ware }
+
+  // The pieces share a diameter, and the band leaves out none that they share.
+  claim every piece in @pieces {
+    piece.band.low <= @band.low and @band.high <= piece.band.high
+  }
+  claim any piece in @pieces { piece.band.low == @band.low }
+  claim any piece in @pieces { piece.band.high == @band.high }
+
+  // They fit round a circle of a diameter that they share.
+  claim @length.units == @pieces.sum(piece => piece.length.units)
+  claim @length <= circumference(@band.high)
+
+fn Group.of(piece: Piece) -> Group {
+  Group { ware: piece.ware, pieces: [piece], band: piece.band, length: piece.length }
+}
+
+pub fn Group.admits(self, piece: Piece) -> Bool {
+  high = min(@band.high, piece.band.high)
+  @ware == piece.ware
+    and max(@band.low, piece.band.low) <= high
+    and @length + piece.length <= circumference(high)
+}
+
+fn Group.add(edit self, piece: Piece) {
+  proved require @admits(piece)
+  claim @pieces == old @pieces + [piece]
+  claim every other: Piece {
+    if @admits(other) { (old self).admits(other) }
+  }
+
+  @band = Band { low: max(@band.low, piece.band.low), high: min(@band.high, piece.band.high) }
+  @length += piece.length
+  @pieces.push(piece)
+}
+
+// The diameters that the vessel could have had: those that every piece allows, and that are wide
+// enough to hold them all.
+pub fn Group.possible(self) -> Band {
+  claim every diameter: Diameter { result.has(diameter) == could_lie_on(@pieces, diameter) }
+
+  Band { low: max(@band.low, least_diameter(@length)), high: @band.high }
+}
+
+// The diameter to draw and report. It's the possible one that's nearest to the mean of the
+// readings, in which a longer piece counts for more.
+pub fn Group.diameter(self) -> Diameter {
+  claim could_lie_on(@pieces, result)
+
+  weighted = @pieces.sum(piece => piece.reading.units * piece.length.units)
+  @possible().nearest(Mm.units(weighted / max(1, @length.units)))
+}
+
+pub fn Group.share(self) -> Percent { lengths.share(@length, @diameter()) }
+
+// The brief's rule, in its own terms: every piece allows this diameter, and together they come to
+// no more than π times it.
+pub spec fn could_lie_on(pieces: [Piece], diameter: Mm) -> Bool {
+  pieces.all(piece => piece.band.low <= diameter <= piece.band.high)
+    and pieces.sum(piece => piece.length.units) * 100_000 <= diameter.units * 314_159
+}
+
+// How many times the piece with this id turns up among the groups.
+pub spec fn places(groups: [Group], id: Int) -> Int {
+  groups.sum(group => group.pieces.count(piece => piece.id == id))
+}
+
+// No vessel is counted twice: each group has a piece that no earlier group could take.
+pub spec fn are_distinct(groups: [Group]) -> Bool {
+  every later in 0..groups.size {
+    every earlier in 0..later { not groups[earlier].admits(groups[later].pieces[0]) }
+  }
+}
+
+// Puts each piece in the newest group that admits it, or else in a new one. The order decides how
+// many groups there are, but no order can break a rule.
+pub fn gather(pieces: [Piece]) -> List<Group> {
+  claim every id: Int { places(result, id) == pieces.count(piece => piece.id == id) }
+  claim every group in result {
+    every piece in group.pieces { pieces.has(piece) }
+  }
+
+  claim are_distinct(result)
+
+  var groups = List<Group>()
+  for done, piece in pieces {
+    invariant every id: Int {
+      places(groups, id) == pieces[..done].count(other => other.id == id)
+    }
+
+    invariant every group in groups {
+      every member in group.pieces { pieces.has(member) }
+    }
+
+    invariant are_distinct(groups)
+
+    place(edit groups, piece)
+  }
+
+  groups
+}
+
+fn place(edit groups: List<Group>, piece: Piece) {
+  proved require are_distinct(groups)
+  claim are_distinct(groups)
+  claim every id: Int {
+    places(groups, id) == places(old groups, id) + if id == piece.id { 1 } else { 0 }
+  }
+
+  match groups.find_last_where(group => group.admits(piece)) {
+    some(at) => groups[at].add(piece)
+    none => groups.push(Group.of(piece))
+  }
+}
