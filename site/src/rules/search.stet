@@ -1,0 +1,118 @@
+// Looks for the order in which `gather` makes the fewest groups. This only proposes, so a mistake
+// here could raise the count, but couldn't break a rule.
+import ./grouping { Piece }
+import ./lengths { Mm, circumference }
+
+// The fewest groups is as hard to find as the best packing of bins, so the search has to stop.
+const most_steps = 20_000
+
+// `ranks` has each piece's place in the order, by its id. `floors` has, for each ware, a number of
+// groups that no grouping can get under.
+pub data Proposal { ranks: Map<Int, Int> = Map(), floors: Map<Text, Int> = Map() }
+
+pub fn propose(pieces: [Piece], steps: Int = most_steps) -> Proposal {
+  var proposal = Proposal {}
+  for ware, alike in pieces.group_by(piece => piece.ware) {
+    var search = Search(alike, steps)
+    search.seat_from(0)
+    for id in search.order() { proposal.ranks[id] = proposal.ranks.size }
+    proposal.floors[ware] = if search.steps_left > 0 { search.best_count } else { search.floor }
+  }
+
+  proposal
+}
+
+// Pieces are seated from the narrowest band's top upward. So the piece that opens a rim sets its
+// diameter for good, and each later one just has to reach down to that and find room.
+data Rim { opener: Size, diameter: Mm, room: Mm }
+
+fn Rim.takes(self, piece: Piece) -> Bool { piece.band.has(@diameter) and piece.length <= @room }
+
+// A seat is a position in `rims`, and `seats` has one for each piece.
+type Search {
+  pieces: List<Piece>,
+  floor: Int,
+  steps_left: Int,
+  rims: List<Rim> = [],
+  seats: List<Int>,
+  best_rims: List<Rim> = [],
+  best_seats: List<Int> = [],
+  best_count: Int,
+}
+
+fn Search.new(alike: [Piece], steps: Int) -> Search {
+  pieces = alike.sorted_by(piece => (piece.band.high, -piece.length))
+  Search {
+    floor: floor_of(pieces),
+    steps_left: pieces.size + steps,  // That's always enough to seat everything once.
+    seats: List.filled(pieces.size, 0),
+    best_count: pieces.size + 1,
+    pieces,
+  }
+}
+
+// Tries every way to seat the pieces from `next` on that could beat the best so far.
+fn Search.seat_from(edit self, next: Size) {
+  if @rims.size >= @best_count or @best_count == @floor { return }
+  if next == @pieces.size {
+    (@best_rims, @best_seats, @best_count) = (@rims, @seats, @rims.size)
+    return
+  }
+
+  if @steps_left == 0 { return }
+  @steps_left -= 1
+  piece = @pieces[next]
+  for seat in 0..@rims.size {
+    if not @rims[seat].takes(piece) { continue }
+    @seats[next] = seat
+    @rims[seat].room -= piece.length
+    @seat_from(next + 1)
+    @rims[seat].room += piece.length
+  }
+
+  @seats[next] = @rims.size
+  room = circumference(piece.band.high) - piece.length
+  @rims.push(Rim { opener: next, diameter: piece.band.high, room })
+  @seat_from(next + 1)
+  @rims.pop()
+}
+
+// The pieces' ids, a rim at a time. A piece that several rims would take goes to the one whose
+// opener has the nearest reading, which leaves the count as it is.
+fn Search.order(self) -> List<Int> {
+  var rims = @best_rims, members = @best_rims.map(rim => List.filled(1, @pieces[rim.opener].id))
+  for at, piece in @pieces {
+    if rims[@best_seats[at]].opener == at { continue }
+    rims[@best_seats[at]].room += piece.length
+    seat = rims.find_min_by(rim => {
+      (not rim.takes(piece), (@pieces[rim.opener].reading - piece.reading).abs())
+    }) else panic("the piece has just left a rim")
+
+    rims[seat].room -= piece.length
+    members[seat].push(piece.id)
+  }
+
+  members.flatten()
+}
+
+const whole_rim = 1_000_000
+
+// The pieces whose bands lie inside a stretch of diameters need as many rims as their shares add
+// up to, and stretches that don't overlap can't share a rim. This finds the best such stretches.
+fn floor_of(pieces: [Piece]) -> Int {
+  // floors[n] is the floor for the first n pieces.
+  var floors = List.filled(pieces.size + 1, 0)
+  for start in 0..pieces.size {
+    var shares = 0
+    for at in start..pieces.size {
+      piece = pieces[at]
+      if start == 0 or piece.band.low > pieces[start - 1].band.high {
+        shares += piece.length.units * whole_rim / circumference(piece.band.high).units
+      }
+
+      floors[at + 1] = max(floors[at + 1], floors[start] + shares.ceil_div(whole_rim))
+    }
+  }
+
+  floors[pieces.size]
+}
