@@ -1,0 +1,72 @@
+// A fragment as it's entered and saved.
+import json { Json }
+import unicode
+import ../geometry/arc { Arc, Handle }
+import ../geometry/point { Point }
+import ./measuring
+
+pub const most_points = 200
+
+pub type Coordinate = Decimal(2) where -1000.0 <= it <= 1000.0, "must be from -1000 to 1000 mm"
+pub type Name = Text where not it.is_blank() and it.size <= 120, "must be a short name"
+
+// A place on the sheet, to a hundredth of a millimeter.
+pub data Spot is Json { x: Coordinate, y: Coordinate }
+
+// This is none for a point that's off the sheet.
+pub fn Spot.near(point: Point) -> Spot? {
+  Spot { x: try coordinate(point.x), y: try coordinate(point.y) }
+}
+
+pub fn Spot.point(self) -> Point { Point { x: F64(@x.units) / 100.0, y: F64(@y.units) / 100.0 } }
+
+fn coordinate(value: F64) -> Coordinate? {
+  Coordinate.units(try (value * 100.0).round().to_int(-100_000, 100_000))
+}
+
+pub data Handles is Json { start: Spot, middle: Spot, end: Spot }
+
+// Handles that are on top of each other, or that fling the arc far off the sheet, don't make one.
+fn Handles.arc(self) -> Arc? {
+  arc = Arc { start: @start.point(), middle: @middle.point(), end: @end.point() }
+  gaps = [arc.start - arc.middle, arc.middle - arc.end, arc.end - arc.start]
+  if gaps.all(gap => gap.length() >= 0.5) and 0.0 < arc.length() < 7000.0 { arc } else { none }
+}
+
+// Until `handles` are set by hand, the arc follows the best fit.
+pub data Fragment is Json {
+  key id: Int,
+  label: Name,
+  ware: Name,
+  spots: List<Spot> = [],
+  handles: Handles? = none,
+} where spots.size <= most_points
+
+pub fn Fragment.points(self) -> List<Point> { @spots.map(spot => spot.point()) }
+
+pub fn Fragment.own_arc(self) -> Arc? { (try @handles).arc() }
+
+// The arc that's shown. A fragment that has too few points for a best fit has none at all.
+pub fn Fragment.arc(self) -> Arc? {
+  best = try measuring.best_arc(@points())
+  @own_arc() else best
+}
+
+// A move that wouldn't leave an arc is ignored.
+pub fn Fragment.move_handle(edit self, handle: Handle, to: Point) {
+  moved = (@arc() else return).with_handle(handle, to)
+  handles = Handles {
+    start: Spot.near(moved.start) else return,
+    middle: Spot.near(moved.middle) else return,
+    end: Spot.near(moved.end) else return,
+  }
+
+  if handles.arc() is not none { @handles = handles }
+}
+
+// Names are the same whatever their case, and whether they're typed in full or half width.
+pub fn name_key(name: Str) -> Text { unicode.name_key(unicode.nfkc(name)) }
+
+expect name_key("ＳＫ１２　") == name_key("sk12") and name_key("ｽｴ") == name_key("スエ")
+expect Spot.near(Point { x: 1.234, y: -1000.0 }) == Spot { x: 1.23, y: -1000.0 }
+expect Spot.near(Point { x: 1000.01 }) is none

@@ -1,0 +1,78 @@
+// Everything that's saved: the fragments, and the error that they were measured with.
+import json { Json }
+import ./fragment { Fragment, Name, Spot, most_points, name_key }
+import ./measuring { Tolerance }
+
+pub const most_fragments = 500
+
+pub type Tray {
+  pub error: Tolerance = 0.5,
+  pub readonly fragments: List<Fragment> = [],
+  next_id: Int = 1,
+} where fragments.size <= most_fragments
+  claim every fragment in @fragments { fragment.id < @next_id }
+  claim every later in 0..@fragments.size {
+    every earlier in 0..later { @fragments[earlier].id != @fragments[later].id }
+  }
+
+pub Tray is Json
+
+pub type Refusal = tray_is_full | too_many_points | label_is_taken(Text)
+
+pub Refusal is Shown {
+  fn text(self) -> LogLine {
+    match self {
+      :tray_is_full => "A tray holds {most_fragments} fragments at most."
+      :too_many_points => "A fragment can have {most_points} points at most."
+      :label_is_taken(label) => "Another fragment is already labeled {label}."
+    }
+  }
+}
+
+pub fn Tray.new() -> Tray { Tray {} }
+
+pub fn Tray.find(self, id: Int) -> read Fragment? {
+  @fragments.first_where(fragment => fragment.id == id)
+}
+
+pub fn Tray.labeled(self, label: Str) -> read Fragment? {
+  key = name_key(label)
+  @fragments.first_where(fragment => name_key(fragment.label) == key)
+}
+
+// Returns the new fragment's id.
+pub fn Tray.add(edit self, label: Name, ware: Name, spots: [Spot] = []) -> Int {
+  if @fragments.size == most_fragments { fail Refusal.tray_is_full }
+  if spots.size > most_points { fail Refusal.too_many_points }
+  if @labeled(label) is not none { fail Refusal.label_is_taken(label) }
+  @fragments.push(Fragment { id: @next_id, label, ware, spots })
+  @next_id += 1
+  @next_id - 1
+}
+
+// Puts a fragment in place of the one that has its id, if that's still here.
+pub fn Tray.update(edit self, fragment: Fragment) {
+  at = @fragments.find_where(other => other.id == fragment.id) else return
+  if @labeled(fragment.label) is some(other) and other.id != fragment.id {
+    fail Refusal.label_is_taken(other.label)
+  }
+
+  @fragments[at] = fragment
+}
+
+pub fn Tray.remove(edit self, id: Int) {
+  _ = @fragments.remove(@fragments.find_where(fragment => fragment.id == id) else return)
+}
+
+// The label that follows the last one, as SK12-08 follows SK12-07.
+pub fn Tray.next_label(self) -> Name {
+  last = @fragments.last()?.label else "No. 0"
+  stem_size = (last.bytes.find_last_where(byte => not byte.is_digit()) else -1) + 1
+  (stem, digits) = (last.first_bytes(min(stem_size, 100)), last[stem_size..].first_bytes(9))
+  var number = (digits.to_int() else 1) + 1
+  loop {
+    label = "{stem}{number.zero_pad(digits.size)}"
+    if @labeled(label) is none { return label }
+    number += 1
+  }
+}

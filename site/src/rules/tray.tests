@@ -1,0 +1,46 @@
+import json
+
+test "no two fragments can have the same label" {
+  var tray = Tray()
+  _ = tray.add("SK12-01", "Haji")
+  second = tray.add("SK12-02", "Haji")
+  expect tray.add("sk12-01", "Sue") fails :label_is_taken(_)
+  expect tray.update(Fragment {
+    id: second,
+    label: "ＳＫ12-01",
+    ware: "Sue",
+  }) fails :label_is_taken(_)
+
+  tray.update(Fragment { id: second, label: "sk12-02", ware: "Sue" })
+  expect tray.fragments.map(it => "{it.label} {it.ware}") == ["SK12-01 Haji", "sk12-02 Sue"]
+}
+
+fn label_after(labels: [Name]) -> Text {
+  var tray = Tray()
+  for label in labels { _ = tray.add(label, "Haji") }
+  tray.next_label()
+}
+
+test "a new label counts on from the last one, and skips any that are taken" {
+  expect label_after([]) == "No. 1"
+  expect label_after(["SK12-09"]) == "SK12-10"
+  expect label_after(["A08", "A07"]) == "A09"
+  expect label_after(["甕"]) == "甕2"
+}
+
+test "any label has a next one" (label: Name) { expect label_after([label]) != label }
+
+test "a full tray takes no more" {
+  var tray = Tray()
+  for number in 0..most_fragments { _ = tray.add("{number}", "Haji") }
+  expect tray.add("one more", "Haji") fails :tray_is_full
+}
+
+test "a saved tray reads back, unless two of its fragments have one id" {
+  var tray = Tray()
+  _ = tray.add("A", "Haji", spots: [Spot { x: 1.25, y: -3.0 }])
+  _ = tray.add("B", "Sue")
+  saved = json.encode(tray)
+  expect json.try_decode<Tray>(saved) == tray
+  expect json.try_decode<Tray>(saved.replace(`"id":2`, `"id":1`)) is none
+}
