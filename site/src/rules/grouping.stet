@@ -75,9 +75,11 @@ pub spec fn could_lie_on(pieces: [Piece], diameter: Mm) -> Bool {
     and pieces.sum(piece => piece.length.units) * 100_000 <= diameter.units * 314_159
 }
 
+pub spec fn copies(pieces: [Piece], id: Int) -> Int { pieces.count(piece => piece.id == id) }
+
 // How many times the piece with this id turns up among the groups.
 pub spec fn places(groups: [Group], id: Int) -> Int {
-  groups.sum(group => group.pieces.count(piece => piece.id == id))
+  groups.sum(group => copies(group.pieces, id))
 }
 
 // No vessel is counted twice: each group has a piece that no earlier group could take.
@@ -90,7 +92,7 @@ pub spec fn are_distinct(groups: [Group]) -> Bool {
 // Puts each piece in the newest group that admits it, or else in a new one. The order decides how
 // many groups there are, but no order can break a rule.
 pub fn gather(pieces: [Piece]) -> List<Group> {
-  claim every id: Int { places(result, id) == pieces.count(piece => piece.id == id) }
+  claim every id: Int { places(result, id) == copies(pieces, id) }
   claim every group in result {
     every piece in group.pieces { pieces.has(piece) }
   }
@@ -99,9 +101,7 @@ pub fn gather(pieces: [Piece]) -> List<Group> {
 
   var groups = List<Group>()
   for done, piece in pieces {
-    invariant every id: Int {
-      places(groups, id) == pieces[..done].count(other => other.id == id)
-    }
+    invariant every id: Int { places(groups, id) == copies(pieces[..done], id) }
 
     invariant every group in groups {
       every member in group.pieces { pieces.has(member) }

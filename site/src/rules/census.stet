@@ -1,0 +1,77 @@
+// Goes from a tray of points to a count of vessels.
+import ./entry { Entry }
+import ./grouping { Group, Piece, are_distinct, copies, gather, places }
+import ./search
+import ./tray { Tray }
+
+// `floors` is the search's, and has the fewest vessels that each ware could come from.
+pub data Census { entries: List<Entry>, groups: List<Group>, floors: Map<Text, Int> }
+
+pub fn Census.of(tray: Tray) -> Census {
+  claim result.entries.size == tray.fragments.size
+  claim every at, entry in result.entries {
+    entry.fragment == tray.fragments[at] and entry.error == tray.error
+  }
+
+  // Each measurable fragment is in exactly one group, and an undetermined one is in none.
+  claim every entry in result.entries {
+    places(result.groups, entry.fragment.id) == if entry.finding is :measured(_) { 1 } else { 0 }
+  }
+
+  // The groups have nothing but those fragments, with the wares, bands and lengths that were found.
+  claim every group in result.groups {
+    every piece in group.pieces {
+      any entry in result.entries { entry.piece == piece }
+    }
+  }
+
+  claim are_distinct(result.groups)
+
+  entries = tray.fragments.map(fragment => Entry(fragment, tray.error))
+  pieces = pieces_of(entries)
+  proposal = search.propose(pieces)
+  groups = gather(pieces.sorted_by(piece => proposal.ranks[piece.id]))
+  Census { entries, groups, floors: proposal.floors }
+}
+
+fn pieces_of(entries: [Entry]) -> List<Piece> {
+  proved require every later in 0..entries.size {
+    every earlier in 0..later { entries[earlier].fragment.id != entries[later].fragment.id }
+  }
+
+  claim every entry in entries {
+    copies(result, entry.fragment.id) == Int(entry.piece is not none)
+  }
+
+  claim every piece in result {
+    any entry in entries { entry.piece == piece }
+  }
+
+  var pieces = List<Piece>()
+  for done, entry in entries {
+    invariant every at, other in entries {
+      copies(pieces, other.fragment.id) == Int(at < done and other.piece is not none)
+    }
+
+    if entry.piece is some(piece) { pieces.push(piece) }
+  }
+
+  pieces
+}
+
+// The fewest vessels that there could be. It's under `groups.size` only if the search was cut
+// short.
+pub fn Census.floor(self) -> Int { @floors.values().sum() }
+
+pub fn Census.entry(self, id: Int) -> read Entry? {
+  @entries.first_where(entry => entry.fragment.id == id)
+}
+
+// The position in `groups` of the one that has this fragment.
+pub fn Census.group_of(self, id: Int) -> Int? {
+  @groups.find_where(group => group.pieces.any(piece => piece.id == id))
+}
+
+pub fn Census.undetermined(self) -> List<Entry> {
+  @entries.filter(entry => entry.finding is :undetermined(_))
+}

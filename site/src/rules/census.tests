@@ -1,0 +1,55 @@
+import ../geometry/point { Point }
+import ./fragment { Fragment, Name, Spot }
+import ./lengths { Band }
+
+fn rim(diameter: F64, degrees: F64) -> List<Spot> {
+  List.filled_by(9, at => {
+    Spot.near(Point.toward(degrees.to_radians() * F64(at) / 8.0) * (diameter / 2.0))
+      else panic("this is on the sheet")
+  })
+}
+
+fn census_of(sherds: [(Name, F64, F64)]) -> Census {
+  var tray = Tray()
+  for (ware, diameter, degrees) in sherds {
+    _ = tray.add(tray.next_label(), ware, spots: rim(diameter, degrees))
+  }
+
+  Census.of(tray)
+}
+
+fn ids(census: Census) -> List<List<Int>> {
+  census.groups.map(group => group.pieces.map(piece => piece.id).sorted())
+}
+
+test "an empty tray has no vessels" {
+  expect ids(census_of([])) == [] and census_of([]).floor() == 0
+}
+
+test "wares and sizes are told apart, and a sliver isn't counted" {
+  census = census_of([
+    ("Haji", 200.0, 90.0),
+    ("Sue", 200.0, 90.0),
+    ("Haji", 200.0, 6.0),
+    ("HAJI ", 200.0, 60.0),
+    ("Haji", 120.0, 90.0),
+  ])
+
+  expect ids(census) == [[5], [1, 4], [2]] and census.floor() == 3
+  expect census.undetermined().map(entry => entry.fragment.id) == [3]
+  expect census.group_of(4) == 1 and census.group_of(3) is none
+}
+
+test "three pieces of over half a rim each are three pots, though they add up to under two" {
+  expect census_of([("Sue", 200.0, 200.0); 3]).groups.size == 3
+}
+
+test "an arc that fits gives the reading, one that doesn't is passed over, and neither moves the band" {
+  spots = [Spot { x: -30.0, y: 0.0 }, Spot { x: 0.0, y: 10.0 }, Spot { x: 30.0, y: 0.0 }]
+  var fragment = Fragment { id: 1, label: "A", ware: "Haji", spots }
+  (middle, expected) = each((10.0, 100.0), (9.6, 103.4), (9.0, 100.0))
+  fragment.move_handle(:middle, Point { y: middle })
+  piece = Entry(fragment, 0.5).piece else panic("this can be measured")
+  expect piece.band == Band { low: 91.9, high: 110.0 }
+  expect lengths.to_float(piece.reading).is_near(expected, 0.11)
+}

@@ -1,0 +1,45 @@
+// A fragment, and what its points were found to say.
+import ../geometry/fitting
+import ./fragment { Fragment, name_key }
+import ./grouping { Piece }
+import ./lengths { Diameter }
+import ./measuring { Finding, Measurement, Tolerance, in_mm, measure, rounded }
+
+pub type Entry {
+  pub readonly fragment: Fragment,
+  pub readonly error: Tolerance,
+  pub readonly finding: Finding,
+  pub readonly piece: Piece?,
+}
+  // Only a measurable fragment has a piece to be grouped, and the piece says what was found.
+  claim (@piece is none) == (@finding is :undetermined(_))
+  claim if @piece is some(piece) and @finding is :measured(found) {
+    piece.id == @fragment.id and piece.band == found.band and piece.length == found.length
+  }
+
+pub fn Entry.new(fragment: Fragment, error: Tolerance) -> Entry {
+  claim result.fragment == fragment and result.error == error
+
+  finding = measure(fragment.points(), error)
+  :measured(found) = finding else return Entry { fragment, error, finding, piece: none }
+  piece = Piece {
+    id: fragment.id,
+    ware: name_key(fragment.ware),
+    band: found.band,
+    length: found.length,
+    reading: reading(fragment, error, found),
+  }
+
+  Entry { fragment, error, finding, piece }
+}
+
+// The diameter to record. It's that of the arc that was set by hand if that fits, and otherwise the
+// best fit's.
+fn reading(fragment: Fragment, error: Tolerance, found: Measurement) -> Diameter {
+  circle = match fragment.own_arc()?.curve() {
+    some(:circle(own)) if fitting.fits(:circle(own), fragment.points(), in_mm(error)) => own
+    else => found.closest
+  }
+
+  found.band.nearest(rounded(circle.diameter()))
+}
