@@ -1,3 +1,5 @@
+import ./state/desk
+import ./views/bench { Bench }
 import ./views/tray_list { TrayList }
 
 view Page() {
@@ -7,6 +9,7 @@ view Page() {
     </header>
     <main class="workshop">
       <TrayList/>
+      if desk.current is some(entry) { <Bench entry={entry}/> }
     </main>
   </div>
 }

@@ -1,0 +1,39 @@
+// What the page's tests share.
+import json
+import test_tabs { BrowserTab, css, open_blank_tab }
+import ./geometry/point { Point }
+import ./rules/fragment { Name, Spot }
+import ./rules/tray { Tray }
+
+pub fn open_tray(fragments: [(Name, Name, List<Spot>)]) -> BrowserTab {
+  var tray = Tray()
+  for (label, ware, spots) in fragments { _ = tray.add(label, ware, spots: spots) }
+  tab = open_blank_tab()
+  tab.store(:local, "tray", json.encode(tray))
+  tab.visit("/")
+  tab
+}
+
+// A chord of 60 mm that rises 10 mm. Its circle is 100 mm across, and ±0.5 allows 91.9 to 110.
+pub const bowl: List<Spot> = [
+  Spot { x: -30.0, y: 0.0 },
+  Spot { x: 0.0, y: 10.0 },
+  Spot { x: 30.0, y: 0.0 },
+]
+
+pub fn open_bowl() -> BrowserTab { open_tray([("A1", "Haji", bowl)]) }
+
+// The numbers in an attribute, such as a path or a transform.
+pub fn numbers(tab: BrowserTab, selector: Str, attribute: Str) -> List<F64> {
+  text = tab.attribute(css(selector), attribute) else panic("there's no such attribute")
+  text.replace("(", " ").replace(")", " ").words().list().filter_map(word => word.to_float())
+}
+
+// Where a mark or a knob's foot is, in the sheet's own units.
+pub fn drawn_at(tab: BrowserTab, selector: Str) -> Point {
+  found = numbers(tab, selector, "transform")
+  Point { x: found[0], y: found[1] }
+}
+
+// How long a millimeter is drawn, going by the first point's disc of ±0.5.
+pub fn scale(tab: BrowserTab) -> F64 { numbers(tab, "#point-1 .error", "r")[0] / 0.5 }

@@ -1,0 +1,111 @@
+// The sheet on which a fragment is plotted and its arc is fitted.
+import ../drawing/camera { Camera, trace_arc }
+import ../drawing/clay { Clay }
+import ../geometry/arc { Arc, Handle }
+import ../geometry/fitting
+import ../geometry/point { Point }
+import ../rules/entry { Entry }
+import ../rules/measuring { best_arc, in_mm }
+import ../state/lens { Framing }
+import ./paper { Paper }
+import ./sherd { Sherd }
+
+pub view Bench(entry: Entry) {
+  live points = entry.fragment.points()
+  live arc = entry.fragment.arc()
+
+  <section class="bench" aria-label="Bench">
+    <Tools/>
+    <div class="sheet">
+      <svg
+        id="sheet"
+        class="clay-{Clay.of(entry.fragment.ware).name}"
+        viewBox="0 0 {lens.frame.width} {lens.frame.height}"
+        role="group"
+        aria-label="Plot of {entry.fragment.label}"
+      >
+        <Paper camera={lens.camera} frame={lens.frame}/>
+        if best_arc(@points) is some(rim) {
+          <g class="body"><Sherd rim={rim} id={entry.fragment.id} camera={lens.camera}/></g>
+        }
+        <AllowedCircles entry={entry}/>
+        if @arc is some(arc) { <FittedArc arc={arc}/> }
+        for at, point in @points key at {
+          is_missed =
+            @arc is some(arc) and not fitting.fits(arc.curve(), [point], in_mm(entry.error))
+          <Mark at={at} point={point} error={in_mm(entry.error)} is_missed={is_missed}/>
+        }
+        if @arc is some(arc) {
+          for handle in Handle.all { <Knob arc={arc} handle={handle}/> }
+        }
+      </svg>
+    </div>
+  </section>
+}
+
+view Tools() {
+  <div class="tools">
+    <div class="segmented" role="group" aria-label="Show">
+      for framing in Framing.all {
+        <button
+          class="small"
+          aria-pressed={lens.framing == framing}
+          on.click={lens.reframe(framing)}
+        >
+          {framing.label}
+        </button>
+      }
+    </div>
+  </div>
+}
+
+// The narrowest and the widest circle that fit, and the space between them.
+view AllowedCircles(entry: Entry) {
+  match entry.finding {
+    :measured(found) => {
+      (narrowest, widest) =
+        (lens.camera.circle_path(found.narrowest), lens.camera.circle_path(found.widest))
+      <path class="between" d="{narrowest} {widest}"/>
+      <path class="limit narrowest" d={narrowest}/>
+      <path class="limit widest" d={widest}/>
+    }
+    :undetermined(:too_straight(some(narrowest))) => <path
+      class="limit narrowest"
+      d={lens.camera.circle_path(narrowest)}
+    />
+    :undetermined(_) => {}
+  }
+}
+
+view FittedArc(arc: Arc) {
+  if arc.curve() is :circle(circle) and circle.radius < 5000.0 {
+    <path class="rest" d={lens.camera.circle_path(circle)}/>
+  }
+  <path class="arc" d={lens.camera.path(trace_arc(arc))}/>
+}
+
+view Mark(at: Int, point: Point, error: F64, is_missed: Bool) {
+  live drawn = lens.camera.show(point)
+
+  <g
+    id="point-{at + 1}"
+    class="mark"
+    class.missed={is_missed}
+    transform="translate({camera.pair(@drawn)})"
+  >
+    <circle class="error" r={error * lens.camera.scale}/>
+    <circle class="dot" r="2.5"/>
+  </g>
+}
+
+// A handle stands off from the arc on a stalk, so that it doesn't hide the point under it.
+view Knob(arc: Arc, handle: Handle) {
+  live foot = arc.handle(handle)
+  live outward = arc.outward(arc.fraction_of(@foot))
+  live tip = Point { x: @outward.x, y: -@outward.y } * 30.0
+
+  <g class="knob {handle.name}" transform="translate({camera.pair(lens.camera.show(@foot))})">
+    <path class="stalk" d="M 0 0 L {camera.pair(@tip)}"/>
+    <circle class="head" cx={@tip.x} cy={@tip.y} r="8"/>
+  </g>
+}
