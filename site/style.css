@@ -16,7 +16,7 @@
   --miss: light-dark(#c0301c, #ff8670);
 }
 
-body { background: var(--desk) }
+html, body { background: var(--desk) }
 
 /* The frame */
 
@@ -24,6 +24,11 @@ body { background: var(--desk) }
 .masthead { display: flex; flex-wrap: wrap; align-items: center; gap: .5rem 1.75rem; padding-block: .75rem; margin-bottom: .75rem; border-bottom: 1px solid var(--rule) }
 .masthead h1 { margin: 0; font-size: 1.35rem }
 .workshop { display: grid; grid-template-columns: 14.5rem minmax(0, 1fr) 19rem; align-items: start; gap: 1.25rem }
+
+.findings { border: 1px solid var(--rule); border-radius: var(--radius); background: var(--paper) }
+.findings > section { padding: .9rem 1rem }
+.findings > section + section { border-top: 1px solid var(--rule) }
+.findings h3 { margin: 0 0 .2rem; font: 600 .75rem/1.4 var(--font-sans); letter-spacing: .06em; text-transform: uppercase; color: var(--muted-foreground) }
 
 @media (max-width: 1100px) {
   .workshop { grid-template-columns: minmax(0, 1fr) 18rem }

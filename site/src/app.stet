@@ -1,5 +1,6 @@
 import ./state/desk
 import ./views/bench { Bench }
+import ./views/reading { Reading }
 import ./views/tray_list { TrayList }
 
 view Page() {
@@ -9,7 +10,12 @@ view Page() {
     </header>
     <main class="workshop">
       <TrayList/>
-      if desk.current is some(entry) { <Bench entry={entry}/> }
+      if desk.current is some(entry) {
+        <Bench entry={entry}/>
+        <aside class="findings" aria-label="Findings">
+          <Reading entry={entry}/>
+        </aside>
+      }
     </main>
   </div>
 }

@@ -14,6 +14,10 @@ pub fn open_tray(fragments: [(Name, Name, List<Spot>)]) -> BrowserTab {
   tab
 }
 
+pub fn spots(pairs: [(F64, F64)]) -> List<Spot> {
+  pairs.map(((x, y)) => Spot.near(Point { x, y }) else panic("this is off the sheet"))
+}
+
 // A chord of 60 mm that rises 10 mm. Its circle is 100 mm across, and ±0.5 allows 91.9 to 110.
 pub const bowl: List<Spot> = [
   Spot { x: -30.0, y: 0.0 },

@@ -7,6 +7,7 @@ import ../geometry/point { Point }
 import ../rules/entry { Entry }
 import ../rules/measuring { best_arc, in_mm }
 import ../state/lens { Framing }
+import ./misses { Misses }
 import ./paper { Paper }
 import ./sherd { Sherd }
 
@@ -40,6 +41,7 @@ pub view Bench(entry: Entry) {
         }
       </svg>
     </div>
+    if @arc is some(arc) { <Misses entry={entry} arc={arc}/> }
   </section>
 }
 

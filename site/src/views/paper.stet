@@ -1,5 +1,6 @@
 // The graph paper under a fragment.
 import ../drawing/camera { Camera, Frame }
+import ../drawing/ticks { multiples }
 import ../geometry/point { Point }
 
 pub view Paper(camera: Camera, frame: Frame) {
@@ -43,11 +44,3 @@ fn across(camera: Camera, frame: Frame, step: Int) -> List<Int> {
 fn upward(camera: Camera, frame: Frame, step: Int) -> List<Int> {
   multiples(step, camera.point_under(Point { y: frame.height }).y, camera.point_under(Point {}).y)
 }
-
-fn multiples(step: Int, from: F64, to: F64) -> List<Int> {
-  first = (from / F64(step)).ceil().to_int_clamped(-100_000, 100_000)
-  last = (to / F64(step)).floor().to_int_clamped(-100_000, 100_000)
-  List.filled_by((last - first + 1).clamp(0, 400), at => (first + at) * step)
-}
-
-expect multiples(10, -25.0, 20.0) == [-20, -10, 0, 10, 20]

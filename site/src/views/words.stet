@@ -1,6 +1,7 @@
 // The wording that several views share.
 import ../rules/entry { Entry }
-import ../rules/lengths { Band }
+import ../rules/lengths { Band, Percent, to_float, widest_rim }
+import ../rules/measuring { Reason, Tolerance }
 
 pub fn band_text(band: Band) -> Text {
   if band.low == band.high { "{band.low} mm" } else { "{band.low}–{band.high} mm" }
@@ -9,3 +10,29 @@ pub fn band_text(band: Band) -> Text {
 pub fn finding_text(entry: Entry) -> Text {
   band_text(entry.piece?.band else return "Undetermined")
 }
+
+// Why a fragment has no band, and what might give it one.
+pub fn reason_text(reason: Reason, error: Tolerance) -> Text {
+  match reason {
+    :too_few => "It takes three different points to make an arc."
+    :too_short => "It's too short to show a curve at ±{error} mm."
+    :too_straight(narrowest) => {
+      least = if narrowest is some(circle) and circle.diameter() < to_float(widest_rim) {
+        " All that can be said is that it's over {circle.diameter().floor().to_fixed(0)} mm."
+      } else {
+        ""
+      }
+
+      "It's too short or too straight: at ±{error} mm, a rim wider than any pot's would fit.{least}"
+    }
+    :scattered(needed) => {
+      "No circle stays within ±{error} mm of every point. Look for a stray point, or allow"
+        + " ±{(((needed + 0.01) * 100.0).ceil() / 100.0).to_fixed(2)} mm."
+    }
+    :ambiguous =>
+      "Its points are too bunched to trace a single arc. Add some between them, or further along."
+  }
+}
+
+// Japanese excavation reports often give what survives of a rim in twelfths.
+pub fn twelfths(share: Percent) -> Text { "{(F64(share.units) * 0.012).to_fixed(1)}/12" }

@@ -1,0 +1,64 @@
+// How well the arc fits. Half a millimeter is hard to see on the sheet, so this straightens the arc
+// out and magnifies each point's distance from it.
+import ../geometry/arc { Arc }
+import ../geometry/fitting
+import ../geometry/point { Point }
+import ../rules/entry { Entry }
+import ../rules/measuring { in_mm }
+import ../state/lens
+
+// The strip's middle, and how far from that the measuring error is drawn.
+const middle = 46.0
+const corridor = 18.0
+
+pub view Misses(entry: Entry, arc: Arc) {
+  live points = entry.fragment.points()
+  live error = in_mm(entry.error)
+  live missed = @points.count(point => not fitting.fits(arc.curve(), [point], @error))
+  live whose = if entry.fragment.own_arc() is none { "The best fit" } else { "Your arc" }
+
+  <div class="misses">
+    <header>
+      <p role="status" class.off={@missed > 0}>
+        match arc.curve() {
+          :circle(circle)
+            if circle.radius
+              < 5000.0 => "{@whose} is {circle.diameter().to_fixed(1)} mm across, and "
+          else => "{@whose} is straight, and "
+        }
+        if @missed == 0 {
+          <strong>"within error of all {@points.size} points."</strong>
+        } else {
+          <strong>"misses {@missed} of {@points.size} points."</strong>
+        }
+      </p>
+    </header>
+    <Strip points={@points} arc={arc} error={@error}/>
+  </div>
+}
+
+view Strip(points: List<Point>, arc: Arc, error: F64) {
+  live width = lens.frame.width
+  live fractions = points.map(point => arc.fraction_of(point))
+  live first = @fractions.min() else 0.0
+  live span = max((@fractions.max() else 1.0) - @first, 1e-6)
+
+  <svg
+    viewBox="0 0 {@width} {middle * 2.0}"
+    role="img"
+    aria-label="Each point's distance from the arc, magnified"
+  >
+    <rect class="corridor" y={middle - corridor} width={@width} height={corridor * 2.0}/>
+    <path class="axis" d="M 0 {middle} H {@width}"/>
+    <text x="6" y={middle - corridor - 4.0}>"{error} mm outside"</text>
+    <text x="6" y={middle + corridor + 13.0}>"{error} mm inside"</text>
+    for at, point in points key at {
+      x = 100.0 + (@fractions[at] - @first) / @span * (@width - 130.0)
+      y = middle - (arc.offset(point) / error * corridor).clamp(-40.0, 40.0)
+      <g class="miss" class.off={not fitting.fits(arc.curve(), [point], error)}>
+        <path d="M {x} {middle} V {y}"/>
+        <circle cx={x} cy={y} r="3.5"/>
+      </g>
+    }
+  </svg>
+}

@@ -1,0 +1,41 @@
+import test_tabs { css }
+import ../helpers { numbers, open_bowl, open_tray, spots }
+
+with test_tabs
+
+// The length is 100 asin(0.6), and each share is that over π times a diameter.
+test "the band and the share are the ones worked out by hand" {
+  tab = open_bowl()
+  expect tab.texts(css(".figure")) == ["91.9–110.0 mm", "20.5%"]
+  expect tab.texts(css(".recorded")) == ["100.0 mm"]
+  expect tab.texts(css(".survival .note"))
+    == ["64.4 mm of rim, or 2.5/12. Across the band it's 18.6–22.3%."]
+  expect tab.texts(css(".misses p"))
+    == ["The best fit is 100.0 mm across, and within error of all 3 points."]
+}
+
+test "the gauge's bar and needle line up with its scale" {
+  tab = open_bowl()
+  ticks =
+    ["100", "110"].map(mm => tab.attribute(css(".gauge text", text: mm), "x")?.to_float() else 0.0)
+  (left, width) = (numbers(tab, ".allowed", "x")[0], numbers(tab, ".allowed", "width")[0])
+  expect numbers(tab, ".needle", "d")[0].is_near(ticks[0], 0.01)
+  expect (left + width).is_near(ticks[1], 0.01)
+  expect (width / (ticks[1] - ticks[0])).is_near(1.81, 0.001)
+}
+
+test "a straight fragment is undetermined, and has no share" {
+  tab = open_tray([("A1", "Haji", spots([(-30.0, 0.0), (0.0, 0.5), (30.0, 0.0)]))])
+  expect tab.texts(css(".figure")) == ["Undetermined"]
+
+  // The narrowest is 900 / 1.5 + 0.5.
+  expect tab.has_text(css(".diameter"), "All that can be said is that it's over 600 mm.")
+  expect tab.count(css(".widest")) == 0 and tab.count(css(".narrowest")) == 1
+}
+
+test "a stray point is reported, with the error that it would take" {
+  tab = open_tray([("A1", "Haji", spots([(50.0, 0.0), (0.0, 52.0), (-50.0, 0.0), (0.0, -52.0)]))])
+  expect tab.texts(css(".figure")) == ["Undetermined"]
+  expect tab.has_text(css(".diameter"), "or allow ±1.01 mm.")
+  expect tab.has_text(css(".misses p"), "misses 4 of 4 points.")
+}
