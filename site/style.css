@@ -23,6 +23,7 @@ html, body { background: var(--desk) }
 .app { max-width: 96rem; margin-inline: auto; padding: 0 1.25rem 2rem }
 .masthead { display: flex; flex-wrap: wrap; align-items: center; gap: .5rem 1.75rem; padding-block: .75rem; margin-bottom: .75rem; border-bottom: 1px solid var(--rule) }
 .masthead h1 { margin: 0; font-size: 1.35rem }
+.actions { display: flex; align-items: center; gap: .25rem; margin-inline-start: auto }
 .workshop { display: grid; grid-template-columns: 14.5rem minmax(0, 1fr) 19rem; align-items: start; gap: 1.25rem }
 
 .findings { border: 1px solid var(--rule); border-radius: var(--radius); background: var(--paper) }

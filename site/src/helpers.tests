@@ -41,3 +41,7 @@ pub fn drawn_at(tab: BrowserTab, selector: Str) -> Point {
 
 // How long a millimeter is drawn, going by the first point's disc of ±0.5.
 pub fn scale(tab: BrowserTab) -> F64 { numbers(tab, "#point-1 .error", "r")[0] / 0.5 }
+
+pub fn saved_tray(tab: BrowserTab) -> Tray {
+  json.try_decode<Tray>(tab.stored(:local, "tray") else "") else panic("no tray is saved")
+}

@@ -48,7 +48,7 @@ test "an arc that fits gives the reading, one that doesn't is passed over, and n
   spots = [Spot { x: -30.0, y: 0.0 }, Spot { x: 0.0, y: 10.0 }, Spot { x: 30.0, y: 0.0 }]
   var fragment = Fragment { id: 1, label: "A", ware: "Haji", spots }
   (middle, expected) = each((10.0, 100.0), (9.6, 103.4), (9.0, 100.0))
-  fragment.move_handle(:middle, Point { y: middle })
+  fragment.move(:handle(:middle), Point { y: middle })
   piece = Entry(fragment, 0.5).piece else panic("this can be measured")
   expect piece.band == Band { low: 91.9, high: 110.0 }
   expect lengths.to_float(piece.reading).is_near(expected, 0.11)

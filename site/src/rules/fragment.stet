@@ -4,6 +4,7 @@ import unicode
 import ../geometry/arc { Arc, Handle }
 import ../geometry/point { Point }
 import ./measuring
+import ./tray { Refusal }
 
 pub const most_points = 200
 
@@ -52,8 +53,37 @@ pub fn Fragment.arc(self) -> Arc? {
   @own_arc() else best
 }
 
-// A move that wouldn't leave an arc is ignored.
-pub fn Fragment.move_handle(edit self, handle: Handle, to: Point) {
+// What can be taken hold of on the sheet.
+pub type Grip = point(at: Size) | handle(Handle)
+
+pub fn Fragment.position_of(self, grip: Grip) -> Point? {
+  match grip {
+    :point(at) => @spots.get(at)?.point()
+    :handle(handle) => @arc()?.handle(handle)
+  }
+}
+
+// A move that goes off the sheet, or that wouldn't leave an arc, is ignored.
+pub fn Fragment.move(edit self, grip: Grip, to: Point) {
+  match grip {
+    :point(at) => if at < @spots.size { @spots[at] = Spot.near(to) else return }
+    :handle(handle) => @move_handle(handle, to)
+  }
+}
+
+pub fn Fragment.add_points(edit self, added: [Spot]) {
+  if @spots.size + added.size > most_points { fail Refusal.too_many_points }
+  @spots.extend(added)
+}
+
+pub fn Fragment.remove_point(edit self, at: Size) {
+  if at < @spots.size { _ = @spots.remove(at) }
+
+  // An arc that was fitted to the old points shouldn't come back once there are new ones.
+  if @spots.size < 3 { @handles = none }
+}
+
+fn Fragment.move_handle(edit self, handle: Handle, to: Point) {
   moved = (@arc() else return).with_handle(handle, to)
   handles = Handles {
     start: Spot.near(moved.start) else return,

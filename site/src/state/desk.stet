@@ -1,18 +1,101 @@
 // The tray, which is saved in the browser, and the fragment that's being worked on.
 import storage
+import extra/undo { History }
+import widgets/toasts
 import ../rules/census { Census }
 import ../rules/entry { Entry }
 import ../rules/example { example_tray }
+import ../rules/fragment { Fragment }
+import ../rules/tray { Refusal, Tray }
 
-live store = storage.slot("tray", example_tray())
+live store = storage.slot("tray", example_tray(), on.outside_change: forget_steps())
 
+// Undo goes back to the fragment that was open too, so that what it did can be seen.
+data Step { tray: Tray, chosen_id: Int? }
+
+var history = History<Step>.new(max_steps: 100)
 var chosen_id: Int? = none
+
+// The open fragment as it is partway through a drag. It's only saved once that's over.
+pub var draft: Fragment? = none
 
 pub live tray = @store.value
 pub live census = Census.of(@tray)
+pub live can_undo = @history.can_undo()
+pub live can_redo = @history.can_redo()
+pub live is_unreadable = @store.is_unreadable
 
-pub live current: Entry? = chosen_entry() else @census.entries.first()
+live saved_entry: Entry? = chosen_entry() else @census.entries.first()
+pub live current: Entry? = drafted_entry() else @saved_entry
 
 fn chosen_entry() -> Entry? { @census.entry(try @chosen_id) }
+fn drafted_entry() -> Entry? { Entry(try @draft, @tray.error) }
 
-pub fn choose(id: Int) { @chosen_id = id }
+pub fn choose(id: Int) {
+  @draft = none
+  @chosen_id = id
+}
+
+// Makes one step that can be undone. If the tray refuses it, this says why and returns false.
+pub fn change(make_change: fn(edit Tray) fails Refusal) -> ignorable Bool {
+  @store.read_again()
+  @draft = none
+  var next = copy @tray
+  _ = make_change(edit next) catch refusal {
+    toasts.show("{refusal}", kind: :error)
+    return false
+  }
+
+  if next != @tray {
+    @history.record(present())
+    @store.set(next)
+  }
+
+  true
+}
+
+pub fn change_current(make_change: fn(edit Fragment) fails Refusal) -> ignorable Bool {
+  id = @saved_entry?.fragment.id else return false
+  change(changed => {
+    var fragment = copy (changed.find(id) else return)
+    make_change(edit fragment)
+    changed.update(fragment)
+  })
+}
+
+pub fn begin_draft() { @draft = @saved_entry?.fragment }
+
+pub fn change_draft(make_change: fn(edit Fragment)) {
+  if edit @draft is some(fragment) { make_change(edit fragment) }
+}
+
+pub fn keep_draft() {
+  drafted = copy (@draft else return)
+  change(changed => changed.update(drafted))
+}
+
+pub fn drop_draft() { @draft = none }
+
+pub fn step_back() {
+  var step = present()
+  if @history.undo(edit step) { restore(step) }
+}
+
+pub fn step_forward() {
+  var step = present()
+  if @history.redo(edit step) { restore(step) }
+}
+
+fn present() -> Step { Step { tray: @tray, chosen_id: @saved_entry?.fragment.id } }
+
+fn restore(step: Step) {
+  @draft = none
+  @chosen_id = step.chosen_id
+  @store.set(step.tray)
+}
+
+// After another tab has saved, an undo or a drag here would erase its work.
+fn forget_steps() {
+  @history.clear()
+  @draft = none
+}

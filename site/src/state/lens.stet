@@ -1,4 +1,5 @@
 // Which part of the sheet the bench shows.
+import extra/gestures { Motion, Placement }
 import ../drawing/camera { Camera, Frame, trace_arc }
 import ../drawing/clay
 import ../geometry/point { Point }
@@ -14,9 +15,35 @@ pub table Framing | label: Str {
 pub var framing = Framing.fragment
 pub var frame = frame_for_window()
 
-pub live camera = framed(desk.current, @framing, @frame)
+// The camera follows the open fragment until she touches the sheet. From then on it stays where she
+// puts it, since a sheet that moved by itself couldn't be plotted on.
+var pinned: (Int?, Camera)? = none
 
-pub fn reframe(wanted: Framing) { @framing = wanted }
+live open_id = desk.current?.fragment.id
+
+pub live camera = match @pinned {
+  some((id, kept)) if id == @open_id => kept
+  else => framed(desk.current, @framing, @frame)
+}
+
+pub fn pin() { @pinned = (@open_id, @camera) }
+pub fn unpin() { @pinned = none }
+
+pub fn reframe(wanted: Framing) {
+  @framing = wanted
+  unpin()
+}
+
+// `motion` is in the drawing's units.
+pub fn follow(motion: Motion) {
+  var place = Placement { x: @camera.origin.x, y: @camera.origin.y, scale: @camera.scale }
+  place.follow(motion, min_scale: 0.1, max_scale: 100.0)
+  @pinned = (@open_id, Camera { origin: Point { x: place.x, y: place.y }, scale: place.scale })
+}
+
+pub fn zoom(factor: F64) {
+  follow(Motion { x: @frame.width / 2.0, y: @frame.height / 2.0, scale: factor })
+}
 
 // A phone gets a smaller drawing, so that its handles and its lettering aren't shrunk.
 fn frame_for_window() -> Frame {
@@ -30,6 +57,7 @@ fn frame_for_window() -> Frame {
 task follow_window {
   loop {
     await Window.wait_for(["resize"])
+    if frame_for_window() != @frame { unpin() }
     @frame = frame_for_window()
   }
 }

@@ -16,3 +16,12 @@ svg { position: relative; display: block; width: 100%; cursor: crosshair; touch-
 
 .stalk { stroke: var(--ink); stroke-width: 1.2 }
 .head { fill: var(--ink); stroke: var(--paper); stroke-width: 2 }
+
+.reach { fill: transparent; stroke-width: 2 }
+.mark, .knob { cursor: grab; outline: none }
+.mark:hover .reach, .knob:hover .reach { fill: var(--ink); fill-opacity: .14 }
+.mark:focus .reach, .knob:focus-visible .reach { stroke: var(--ink) }
+svg:focus { outline: none }
+svg:focus-visible { outline: 2px solid var(--ink); outline-offset: -2px }
+
+.hint { position: absolute; top: .5rem; left: 50%; translate: -50%; width: max-content; max-width: 80%; margin: 0; padding: .15rem .7rem; border-radius: 1rem; background: color-mix(in srgb, var(--paper) 88%, transparent); color: var(--muted-foreground); font-size: .8rem; text-align: center; pointer-events: none }

@@ -1,11 +1,14 @@
 // The sheet on which a fragment is plotted and its arc is fitted.
+import icons { Icon }
 import ../drawing/camera { Camera, trace_arc }
 import ../drawing/clay { Clay }
 import ../geometry/arc { Arc, Handle }
 import ../geometry/fitting
 import ../geometry/point { Point }
 import ../rules/entry { Entry }
+import ../rules/fragment { Grip }
 import ../rules/measuring { best_arc, in_mm }
+import ../state/hand
 import ../state/lens { Framing }
 import ./misses { Misses }
 import ./paper { Paper }
@@ -24,6 +27,13 @@ pub view Bench(entry: Entry) {
         viewBox="0 0 {lens.frame.width} {lens.frame.height}"
         role="group"
         aria-label="Plot of {entry.fragment.label}"
+        tabindex="0"
+        on.pointerdown={hand.press(event)}
+        on.pointermove={hand.move(event)}
+        on.pointerup={hand.lift(event)}
+        on.pointercancel={hand.cancel(event)}
+        on.wheel={hand.turn_wheel(event)}
+        on.keydown={hand.press_key(event)}
       >
         <Paper camera={lens.camera} frame={lens.frame}/>
         if best_arc(@points) is some(rim) {
@@ -40,6 +50,13 @@ pub view Bench(entry: Entry) {
           for handle in Handle.all { <Knob arc={arc} handle={handle}/> }
         }
       </svg>
+      <p class="hint">
+        if @arc is none {
+          "Click along the rim's edge to plot three or more points, or type them in below."
+        } else {
+          "Drag the blue handles to fit the arc. Click to add a point."
+        }
+      </p>
     </div>
     if @arc is some(arc) { <Misses entry={entry} arc={arc}/> }
   </section>
@@ -58,6 +75,22 @@ view Tools() {
         </button>
       }
     </div>
+    <button
+      class="ghost icon small"
+      aria-label="Zoom out"
+      data-tip="Zoom out"
+      on.click={lens.zoom(1.0 / 1.5)}
+    >
+      <Icon name={icons.zoom_out}/>
+    </button>
+    <button
+      class="ghost icon small"
+      aria-label="Zoom in"
+      data-tip="Zoom in"
+      on.click={lens.zoom(1.5)}
+    >
+      <Icon name={icons.zoom_in}/>
+    </button>
   </div>
 }
 
@@ -86,18 +119,25 @@ view FittedArc(arc: Arc) {
   <path class="arc" d={lens.camera.path(trace_arc(arc))}/>
 }
 
-view Mark(at: Int, point: Point, error: F64, is_missed: Bool) {
-  live drawn = lens.camera.show(point)
-
-  <g
+view Mark(at: Size, point: Point, error: F64, is_missed: Bool) {
+  <Grabbable
+    grip={:point(at)}
+    point={point}
+    name="Point {at + 1}"
     id="point-{at + 1}"
     class="mark"
     class.missed={is_missed}
-    transform="translate({camera.pair(@drawn)})"
   >
+    <circle class="reach" r="10"/>
     <circle class="error" r={error * lens.camera.scale}/>
-    <circle class="dot" r="2.5"/>
-  </g>
+    <circle class="dot" r={(error * lens.camera.scale - 1.5).clamp(2.0, 3.0)}/>
+  </Grabbable>
+}
+
+table handle_name(handle: Handle) -> Str {
+  :start  => "First handle"
+  :middle => "Middle handle"
+  :end    => "Last handle"
 }
 
 // A handle stands off from the arc on a stalk, so that it doesn't hide the point under it.
@@ -106,8 +146,30 @@ view Knob(arc: Arc, handle: Handle) {
   live outward = arc.outward(arc.fraction_of(@foot))
   live tip = Point { x: @outward.x, y: -@outward.y } * 30.0
 
-  <g class="knob {handle.name}" transform="translate({camera.pair(lens.camera.show(@foot))})">
+  <Grabbable
+    grip={:handle(handle)}
+    point={@foot}
+    name={handle_name(handle)}
+    class="knob {handle.name}"
+  >
     <path class="stalk" d="M 0 0 L {camera.pair(@tip)}"/>
+    <circle class="reach" cx={@tip.x} cy={@tip.y} r="18"/>
     <circle class="head" cx={@tip.x} cy={@tip.y} r="8"/>
+  </Grabbable>
+}
+
+view Grabbable(grip: Grip, point: Point, name: Str, children: view(), ...g) {
+  <g
+    transform="translate({camera.pair(lens.camera.show(point))})"
+    role="button"
+    tabindex="0"
+    aria-label={name}
+    aria-description="At {point.x.to_fixed(1)}, {point.y.to_fixed(1)}. The arrow keys move it."
+    on.pointerdown={hand.touch(grip)}
+    on.pointermove={}
+    on.keydown={hand.press_key_on(grip, event)}
+    ...
+  >
+    children()
   </g>
 }

@@ -9,3 +9,4 @@ svg { display: block; width: 100%; border: 1px solid var(--rule); border-radius:
 text { font-size: 11px; fill: var(--muted-foreground) }
 .miss { fill: var(--foreground); stroke: var(--foreground) }
 .miss.off { fill: var(--miss); stroke: var(--miss) }
+header button { flex: none }

@@ -5,6 +5,7 @@ import ../geometry/fitting
 import ../geometry/point { Point }
 import ../rules/entry { Entry }
 import ../rules/measuring { in_mm }
+import ../state/desk
 import ../state/lens
 
 // The strip's middle, and how far from that the measuring error is drawn.
@@ -32,6 +33,13 @@ pub view Misses(entry: Entry, arc: Arc) {
           <strong>"misses {@missed} of {@points.size} points."</strong>
         }
       </p>
+      <button
+        class="small"
+        disabled={entry.fragment.handles is none}
+        on.click={desk.change_current(fragment => fragment.handles = none)}
+      >
+        "Use the best fit"
+      </button>
     </header>
     <Strip points={@points} arc={arc} error={@error}/>
   </div>
