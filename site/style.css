@@ -25,6 +25,7 @@ html, body { background: var(--desk) }
 .masthead h1 { margin: 0; font-size: 1.35rem }
 .actions { display: flex; align-items: center; gap: .25rem; margin-inline-start: auto }
 .workshop { display: grid; grid-template-columns: 14.5rem minmax(0, 1fr) 19rem; align-items: start; gap: 1.25rem }
+.welcome { grid-column: 2 / -1; padding-block: 5rem }
 
 .findings { border: 1px solid var(--rule); border-radius: var(--radius); background: var(--paper) }
 .findings > section { padding: .9rem 1rem }
@@ -33,7 +34,7 @@ html, body { background: var(--desk) }
 
 @media (max-width: 1100px) {
   .workshop { grid-template-columns: minmax(0, 1fr) 18rem }
-  .workshop > .tray { grid-column: 1 / -1 }
+  .workshop > .tray, .welcome { grid-column: 1 / -1 }
 }
 
 @media (max-width: 760px) {

@@ -5,6 +5,8 @@ import widgets/tooltips
 import ./state/desk
 import ./state/hand
 import ./views/bench { Bench }
+import ./views/error_field { ErrorField }
+import ./views/identity { Identity }
 import ./views/reading { Reading }
 import ./views/tray_list { TrayList }
 
@@ -34,6 +36,7 @@ view Page() {
     <header class="masthead">
       <h1>"Pottery Rim Estimator"</h1>
       <div class="actions">
+        <ErrorField/>
         <button
           class="ghost icon"
           aria-label="Undo"
@@ -64,8 +67,15 @@ view Page() {
       if desk.current is some(entry) {
         <Bench entry={entry}/>
         <aside class="findings" aria-label="Findings">
+          <Identity key={entry.fragment.id} fragment={entry.fragment}/>
           <Reading entry={entry}/>
         </aside>
+      } else {
+        <div class="empty welcome">
+          <h2>"The tray is empty"</h2>
+          <p>"Add a rim fragment, and plot or type some points along its edge."</p>
+          <button on.click={desk.add_fragment()}>"Add the first fragment"</button>
+        </div>
       }
     </main>
     <toasts.ToastList/>

@@ -31,6 +31,8 @@ pub Refusal is Shown {
 
 pub fn Tray.new() -> Tray { Tray {} }
 
+pub fn Tray.with_error(self, error: Tolerance) -> Tray { Tray { ..self, error } }
+
 pub fn Tray.find(self, id: Int) -> read Fragment? {
   @fragments.first_where(fragment => fragment.id == id)
 }

@@ -6,6 +6,7 @@ import ../rules/census { Census }
 import ../rules/entry { Entry }
 import ../rules/example { example_tray }
 import ../rules/fragment { Fragment }
+import ../rules/measuring { Tolerance }
 import ../rules/tray { Refusal, Tray }
 
 live store = storage.slot("tray", example_tray(), on.outside_change: forget_steps())
@@ -19,7 +20,10 @@ var chosen_id: Int? = none
 // The open fragment as it is partway through a drag. It's only saved once that's over.
 pub var draft: Fragment? = none
 
-pub live tray = @store.value
+// The measuring error while its slider is held.
+var trial_error: Tolerance? = none
+
+pub live tray = @store.value.with_error(@trial_error else @store.value.error)
 pub live census = Census.of(@tray)
 pub live can_undo = @history.can_undo()
 pub live can_redo = @history.can_redo()
@@ -32,21 +36,21 @@ fn chosen_entry() -> Entry? { @census.entry(try @chosen_id) }
 fn drafted_entry() -> Entry? { Entry(try @draft, @tray.error) }
 
 pub fn choose(id: Int) {
-  @draft = none
+  drop_drafts()
   @chosen_id = id
 }
 
 // Makes one step that can be undone. If the tray refuses it, this says why and returns false.
 pub fn change(make_change: fn(edit Tray) fails Refusal) -> ignorable Bool {
   @store.read_again()
-  @draft = none
-  var next = copy @tray
+  drop_drafts()
+  var next = copy @store.value
   _ = make_change(edit next) catch refusal {
     toasts.show("{refusal}", kind: :error)
     return false
   }
 
-  if next != @tray {
+  if next != @store.value {
     @history.record(present())
     @store.set(next)
   }
@@ -63,6 +67,26 @@ pub fn change_current(make_change: fn(edit Fragment) fails Refusal) -> ignorable
   })
 }
 
+// A new fragment is of the same ware as the open one, since a tray is often sorted by ware.
+pub fn add_fragment() {
+  ware = @saved_entry?.fragment.ware else "Haji"
+  if change(changed => _ = changed.add(changed.next_label(), ware)) {
+    @chosen_id = @tray.fragments.last()?.id
+  }
+}
+
+pub fn delete_current() {
+  doomed = copy (@saved_entry?.fragment else return)
+  at = @tray.fragments.find(doomed) else 0
+  change(changed => changed.remove(doomed.id))
+  @chosen_id = (@tray.fragments.get(at) else @tray.fragments.last())?.id
+  toasts.show("Deleted {doomed.label}. Undo brings it back.")
+}
+
+pub fn try_error(error: Tolerance) { @trial_error = error }
+
+pub fn set_error(error: Tolerance) { change(changed => changed.error = error) }
+
 pub fn begin_draft() { @draft = @saved_entry?.fragment }
 
 pub fn change_draft(make_change: fn(edit Fragment)) {
@@ -74,7 +98,10 @@ pub fn keep_draft() {
   change(changed => changed.update(drafted))
 }
 
-pub fn drop_draft() { @draft = none }
+pub fn drop_drafts() {
+  @draft = none
+  @trial_error = none
+}
 
 pub fn step_back() {
   var step = present()
@@ -86,10 +113,12 @@ pub fn step_forward() {
   if @history.redo(edit step) { restore(step) }
 }
 
-fn present() -> Step { Step { tray: @tray, chosen_id: @saved_entry?.fragment.id } }
+fn present() -> Step {
+  Step { tray: @store.value, chosen_id: @saved_entry?.fragment.id }
+}
 
 fn restore(step: Step) {
-  @draft = none
+  drop_drafts()
   @chosen_id = step.chosen_id
   @store.set(step.tray)
 }
@@ -97,5 +126,5 @@ fn restore(step: Step) {
 // After another tab has saved, an undo or a drag here would erase its work.
 fn forget_steps() {
   @history.clear()
-  @draft = none
+  drop_drafts()
 }

@@ -33,7 +33,7 @@ pub fn press(event: PointerEvent) {
 
 fn pick_up(grip: Grip, event: PointerEvent) {
   desk.begin_draft()
-  position = desk.draft?.position_of(grip) else return desk.drop_draft()
+  position = desk.draft?.position_of(grip) else return desk.drop_drafts()
   @hold = Hold { pointer: event.id, grip, offset: position - point_under(event) }
 }
 
@@ -63,7 +63,7 @@ pub fn cancel(event: PointerEvent) {
 // Abandons a drag, and puts back what it had moved.
 pub fn let_go() {
   @hold = none
-  desk.drop_draft()
+  desk.drop_drafts()
 }
 
 fn plot(point: Point) {

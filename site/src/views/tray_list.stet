@@ -1,24 +1,37 @@
 // The fragments, to pick one from.
+import icons { Icon }
 import ../rules/entry { Entry }
 import ../state/desk
 import ./sherd { Thumbnail }
 import ./words { finding_text }
 
 pub view TrayList() {
+  live open_id = desk.current?.fragment.id
+
+  task reveal_open {
+    restart on @open_id
+
+    await next_draw()
+    Window.scroll_into_view("slot-{@open_id else 0}")
+  }
+
   <section class="tray" aria-label="Tray">
     <header>
       <h2>{desk.census.entries.size.with_noun("fragment", "fragments")}</h2>
+      <button class="primary small" aria-label="New fragment" on.click={desk.add_fragment()}>
+        <Icon name={icons.plus}/>"New"
+      </button>
     </header>
     <ul>
       for entry in desk.census.entries key entry.fragment.id {
-        <Slot entry={entry} is_current={entry.fragment.id == desk.current?.fragment.id}/>
+        <Slot entry={entry} is_current={entry.fragment.id == @open_id}/>
       }
     </ul>
   </section>
 }
 
 view Slot(entry: Entry, is_current: Bool) {
-  <li>
+  <li id="slot-{entry.fragment.id}">
     <button
       class="plain"
       aria-label="Open {entry.fragment.label}"
