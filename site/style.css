@@ -24,22 +24,24 @@ html, body { background: var(--desk) }
 .masthead { display: flex; flex-wrap: wrap; align-items: center; gap: .5rem 1.75rem; padding-block: .75rem; margin-bottom: .75rem; border-bottom: 1px solid var(--rule) }
 .masthead h1 { margin: 0; font-size: 1.35rem }
 .actions { display: flex; align-items: center; gap: .25rem; margin-inline-start: auto }
-.workshop { display: grid; grid-template-columns: 14.5rem minmax(0, 1fr) 19rem; align-items: start; gap: 1.25rem }
-.welcome { grid-column: 2 / -1; padding-block: 5rem }
+.workshop { display: grid; grid-template-columns: 14.5rem minmax(0, 1fr) 19rem; grid-template-rows: auto 1fr; grid-template-areas: "tray bench findings" "tray points findings"; align-items: start; gap: 1rem 1.25rem }
+.tray { grid-area: tray }
+.bench { grid-area: bench }
+.points { grid-area: points }
+.welcome { grid-area: bench / bench / bench / findings; padding-block: 5rem }
 
-.findings { border: 1px solid var(--rule); border-radius: var(--radius); background: var(--paper) }
+.findings { grid-area: findings; border: 1px solid var(--rule); border-radius: var(--radius); background: var(--paper) }
 .findings > section { padding: .9rem 1rem }
 .findings > section + section { border-top: 1px solid var(--rule) }
 .findings h3 { margin: 0 0 .2rem; font: 600 .75rem/1.4 var(--font-sans); letter-spacing: .06em; text-transform: uppercase; color: var(--muted-foreground) }
 
 @media (max-width: 1100px) {
-  .workshop { grid-template-columns: minmax(0, 1fr) 18rem }
-  .workshop > .tray, .welcome { grid-column: 1 / -1 }
+  .workshop { grid-template-columns: minmax(0, 1fr) 18rem; grid-template-rows: auto auto 1fr; grid-template-areas: "tray tray" "bench findings" "points findings" }
 }
 
 @media (max-width: 760px) {
   .app { padding-inline: .75rem }
-  .workshop { grid-template-columns: minmax(0, 1fr) }
+  .workshop { grid-template-columns: minmax(0, 1fr); grid-template-rows: none; grid-template-areas: "tray" "bench" "findings" "points" }
 }
 
 /* Clay, wherever it's drawn */

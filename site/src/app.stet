@@ -7,6 +7,7 @@ import ./state/hand
 import ./views/bench { Bench }
 import ./views/error_field { ErrorField }
 import ./views/identity { Identity }
+import ./views/points { Points }
 import ./views/reading { Reading }
 import ./views/tray_list { TrayList }
 
@@ -70,6 +71,7 @@ view Page() {
           <Identity key={entry.fragment.id} fragment={entry.fragment}/>
           <Reading entry={entry}/>
         </aside>
+        <Points key={entry.fragment.id} fragment={entry.fragment}/>
       } else {
         <div class="empty welcome">
           <h2>"The tray is empty"</h2>
