@@ -57,3 +57,6 @@ html, body { background: var(--desk) }
 .lip { fill: none; stroke: color-mix(in srgb, var(--clay) 72%, black); stroke-width: .8; stroke-linecap: round }
 .lost { fill: none; stroke: var(--muted-foreground); stroke-width: 1; stroke-dasharray: 2 4; stroke-linecap: round }
 .thumbnail { display: block; width: 100% }
+.ring { display: block; width: 100%; overflow: visible }
+.ring :is(path, circle) { vector-effect: non-scaling-stroke }
+.ring .faded { opacity: .4 }

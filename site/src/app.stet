@@ -1,15 +1,15 @@
 import icons { Icon }
 import widgets/shortcuts
+import widgets/tabs
 import widgets/toasts
 import widgets/tooltips
 import ./state/desk
 import ./state/hand
-import ./views/bench { Bench }
+import ./state/screen { Screen }
 import ./views/error_field { ErrorField }
-import ./views/identity { Identity }
-import ./views/points { Points }
-import ./views/reading { Reading }
-import ./views/tray_list { TrayList }
+import ./views/vessels { Vessels }
+import ./views/words { count_text }
+import ./views/workshop { Workshop }
 
 type Command = undo | redo | let_go
 
@@ -34,53 +34,62 @@ view Page() {
     class="app"
     on.keydown={if @listener.press(event, commands) is some(command) { run(command) }}
   >
-    <header class="masthead">
-      <h1>"Pottery Rim Estimator"</h1>
-      <div class="actions">
-        <ErrorField/>
-        <button
-          class="ghost icon"
-          aria-label="Undo"
-          data-tip="Undo"
-          disabled={not desk.can_undo}
-          on.click={run(:undo)}
-        >
-          <Icon name={icons.undo_2}/>
-        </button>
-        <button
-          class="ghost icon"
-          aria-label="Redo"
-          data-tip="Redo"
-          disabled={not desk.can_redo}
-          on.click={run(:redo)}
-        >
-          <Icon name={icons.redo_2}/>
-        </button>
-      </div>
-    </header>
+    <Masthead/>
     if desk.is_unreadable {
       <p class="alert warning" role="alert">
         "The tray that was saved in this browser couldn't be read, so this is the example."
       </p>
     }
-    <main class="workshop">
-      <TrayList/>
-      if desk.current is some(entry) {
-        <Bench entry={entry}/>
-        <aside class="findings" aria-label="Findings">
-          <Identity key={entry.fragment.id} fragment={entry.fragment}/>
-          <Reading entry={entry}/>
-        </aside>
-        <Points key={entry.fragment.id} fragment={entry.fragment}/>
-      } else {
-        <div class="empty welcome">
-          <h2>"The tray is empty"</h2>
-          <p>"Add a rim fragment, and plot or type some points along its edge."</p>
-          <button on.click={desk.add_fragment()}>"Add the first fragment"</button>
-        </div>
-      }
+    <main>
+      <tabs.Panel id="screens">
+        match screen.shown {
+          :measure => <Workshop/>
+          :vessels => <Vessels/>
+        }
+      </tabs.Panel>
     </main>
     <toasts.ToastList/>
     <tooltips.Tooltips/>
   </div>
+}
+
+view Masthead() {
+  <header class="masthead">
+    <h1>"Pottery Rim Estimator"</h1>
+    <tabs.Tabs
+      id="screens"
+      aria-label="Screens"
+      items={Screen.all}
+      selected={screen.shown}
+      on.select={screen.show(value)}
+    >
+      view label(tab) {
+        {tab.label}
+        if tab == :vessels {
+          " " <span class="badge primary">{count_text(desk.census)}</span>
+        }
+      }
+    </tabs.Tabs>
+    <div class="actions">
+      <ErrorField/>
+      <button
+        class="ghost icon"
+        aria-label="Undo"
+        data-tip="Undo"
+        disabled={not desk.can_undo}
+        on.click={run(:undo)}
+      >
+        <Icon name={icons.undo_2}/>
+      </button>
+      <button
+        class="ghost icon"
+        aria-label="Redo"
+        data-tip="Redo"
+        disabled={not desk.can_redo}
+        on.click={run(:redo)}
+      >
+        <Icon name={icons.redo_2}/>
+      </button>
+    </div>
+  </header>
 }

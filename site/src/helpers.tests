@@ -45,3 +45,23 @@ pub fn scale(tab: BrowserTab) -> F64 { numbers(tab, "#point-1 .error", "r")[0] /
 pub fn saved_tray(tab: BrowserTab) -> Tray {
   json.try_decode<Tray>(tab.stored(:local, "tray") else "") else panic("no tray is saved")
 }
+
+// Nine points on a rim, which cover this many degrees of it.
+pub fn rim(diameter: F64, degrees: F64) -> List<Spot> {
+  List.filled_by(9, at => {
+    Spot.near(Point.toward(degrees.to_radians() * F64(at) / 8.0) * (diameter / 2.0))
+      else panic("this is off the sheet")
+  })
+}
+
+// The two large Haji fragments are one pot. The Sue ones are each over half a rim, so they're two.
+pub fn open_mixed_tray() -> BrowserTab {
+  open_tray([
+    ("H1", "Haji", rim(200.0, 91.0)),
+    ("S1", "Sue", rim(200.0, 200.0)),
+    ("H2", "haji", rim(200.0, 46.0)),
+    ("H3", "Haji", rim(100.0, 120.0)),
+    ("S2", "Sue", rim(200.0, 190.0)),
+    ("Y1", "Yayoi", rim(200.0, 5.0)),
+  ])
+}

@@ -109,16 +109,11 @@ view PointTable(fragment: Fragment) {
   </div>
 }
 
-// The next row moves up under the pointer, so a double click has to remove just the one.
 view RemoveButton(number: Size) {
   <button
     class="ghost icon small"
     aria-label="Remove point {number}"
-    on.click={
-      if event.click_count <= 1 {
-        desk.change_current(fragment => fragment.remove_point(number - 1))
-      }
-    }
+    on.click={desk.change_current(fragment => fragment.remove_point(number - 1))}
   >
     <Icon name={icons.x}/>
   </button>

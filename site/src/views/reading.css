@@ -10,4 +10,5 @@
 .needle { stroke: var(--ink); stroke-width: 2; stroke-linecap: round }
 text { font-size: 10px; fill: var(--muted-foreground) }
 
-.survival { display: grid; grid-template-columns: minmax(0, 1fr) 6rem; align-items: center; gap: .75rem }
+.survival, .belonging { display: grid; grid-template-columns: minmax(0, 1fr) 6rem; align-items: center; gap: .75rem }
+.link { font-size: inherit; overflow-wrap: anywhere }

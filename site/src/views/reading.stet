@@ -1,13 +1,11 @@
 // What the open fragment's points say: its band of diameters, and how much of the rim it is.
-import ../drawing/camera { Camera }
-import ../drawing/clay { Clay }
-import ../drawing/rim
 import ../drawing/ticks { multiples }
-import ../geometry/point { Point }
 import ../rules/entry { Entry }
 import ../rules/grouping { Piece }
 import ../rules/lengths { Band, share, to_float }
-import ./sherd { Sherd }
+import ../rules/tally { Vessel, vessel_of }
+import ../state/desk
+import ./ring { Ring }
 import ./words { band_text, reason_text, twelfths }
 
 pub view Reading(entry: Entry) {
@@ -25,7 +23,12 @@ pub view Reading(entry: Entry) {
       <p class="note">{reason_text(reason, entry.error)}</p>
     }
   </section>
-  if entry.piece is some(piece) { <Survival piece={piece}/> }
+  if entry.piece is some(piece) {
+    <Survival piece={piece}/>
+    if vessel_of(desk.census, piece.id) is some(vessel) {
+      <Belonging vessel={vessel} id={piece.id}/>
+    }
+  }
 }
 
 // The band on a scale that reaches a fifth to either side of it, so that a tight one looks tight.
@@ -50,7 +53,6 @@ view Gauge(band: Band, reading: F64) {
 
 view Survival(piece: Piece) {
   live kept = share(piece.length, piece.reading)
-  live lens = Camera { origin: Point { x: 50.0, y: 50.0 }, scale: 94.0 / to_float(piece.reading) }
 
   <section class="survival">
     <div>
@@ -61,11 +63,29 @@ view Survival(piece: Piece) {
         "{share(piece.length, piece.band.high)}–{share(piece.length, piece.band.low)}%."
       </p>
     </div>
-    <svg class="clay-{Clay.of(piece.ware).name}" viewBox="0 0 100 100" aria-hidden="true">
-      <circle class="lost" cx="50" cy="50" r="47"/>
-      for at, arc in rim.lay_out([piece], piece.reading) key at {
-        <Sherd rim={arc} id={piece.id} camera={@lens}/>
-      }
-    </svg>
+    <Ring pieces={[piece]} diameter={piece.reading}/>
+  </section>
+}
+
+view Belonging(vessel: Vessel, id: Int) {
+  live others = vessel.group.pieces.filter(piece => piece.id != id)
+
+  <section class="belonging">
+    <div>
+      <h3>"Vessel {vessel.number}"</h3>
+      <p class="note">
+        if @others.is_empty() { "It's the only fragment" } else { "It's grouped with " }
+        for at, other in @others key other.id {
+          if at > 0 {
+            if at + 1 == @others.size { " and " } else { ", " }
+          }
+          <button class="link" on.click={desk.choose(other.id)}>
+            {desk.tray.find(other.id)?.label else ""}
+          </button>
+        }
+        ", making {vessel.group.share()}% of a rim of {vessel.group.diameter()} mm."
+      </p>
+    </div>
+    <Ring pieces={vessel.group.pieces} diameter={vessel.group.diameter()} lit_id={id}/>
   </section>
 }

@@ -1,4 +1,5 @@
 // The wording that several views share.
+import ../rules/census { Census }
 import ../rules/entry { Entry }
 import ../rules/lengths { Band, Percent, to_float, widest_rim }
 import ../rules/measuring { Reason, Tolerance }
@@ -36,3 +37,9 @@ pub fn reason_text(reason: Reason, error: Tolerance) -> Text {
 
 // Japanese excavation reports often give what survives of a rim in twelfths.
 pub fn twelfths(share: Percent) -> Text { "{(F64(share.units) * 0.012).to_fixed(1)}/12" }
+
+// This is a range if the search for the fewest groups was cut short.
+pub fn count_text(census: Census) -> Text {
+  (floor, found) = (census.floor(), census.groups.size)
+  if floor == found { "{found}" } else { "{floor}–{found}" }
+}

@@ -1,0 +1,101 @@
+// The count of vessels, and a picture of each.
+import ../rules/lengths { to_float }
+import ../rules/tally { Tally, Vessel, tallies, whole_rims }
+import ../state/desk
+import ../state/screen
+import ./ring { Ring }
+import ./words { band_text, count_text, reason_text }
+
+pub view Vessels() {
+  live wares = tallies(desk.census)
+
+  <div class="vessels">
+    <Summary/>
+    if not desk.census.groups.is_empty() { <Shelf wares={@wares}/> }
+    <LeftOut/>
+  </div>
+}
+
+view Summary() {
+  live found = desk.census.groups.size
+  live measured = desk.census.entries.size - desk.census.undetermined().size
+
+  <header class="summary">
+    <div>
+      if @found == 0 {
+        <h2>"No vessels to count yet"</h2>
+        <p>"A fragment is counted once its points bound its diameter."</p>
+      } else {
+        <h2>
+          "At least {count_text(desk.census)} {if @found == 1 { "vessel" } else { "vessels" }}"
+        </h2>
+        <p>
+          "Fragments are put together if they're of one ware, allow a common diameter, and fit round "
+          "one rim. They needn't really join, so there may have been more vessels."
+        </p>
+        if desk.census.floor() < @found {
+          <p class="cut-short">
+            "There were too many groupings to try them all. The best one found has {@found} vessels, "
+            "and none can have under {desk.census.floor()}."
+          </p>
+        }
+      }
+    </div>
+    <dl>
+      <div><dt>"Measured"</dt><dd>"{@measured}"</dd></div>
+      <div><dt>"Undetermined"</dt><dd>"{desk.census.entries.size - @measured}"</dd></div>
+      <div data-tip="The surviving shares added up, or estimated vessel equivalents">
+        <dt>"Whole rims (EVE)"</dt>
+        <dd>{whole_rims(tally.vessels(desk.census)).to_fixed(2)}</dd>
+      </div>
+    </dl>
+  </header>
+}
+
+// The vessels are drawn to one scale, on which the widest is 12rem across.
+view Shelf(wares: List<Tally>) {
+  live widest = to_float(desk.census.groups.map(group => group.diameter()).max() else 1.0)
+
+  <ul class="shelf" aria-label="The vessels, to scale">
+    for ware in wares {
+      for vessel in ware.vessels {
+        <Pot
+          vessel={vessel}
+          ware={ware.name}
+          rems={to_float(vessel.group.diameter()) / @widest * 12.0}
+        />
+      }
+    }
+  </ul>
+}
+
+view Pot(vessel: Vessel, ware: Str, rems: F64) {
+  live group = vessel.group
+
+  <li>
+    <Ring pieces={@group.pieces} diameter={@group.diameter()} style.width="{rems}rem"/>
+    <strong>"{vessel.number}. {ware}"</strong>
+    <small>"{@group.diameter()} mm · {@group.share()}%"</small>
+  </li>
+}
+
+view LeftOut() {
+  live entries = desk.census.undetermined()
+
+  if not @entries.is_empty() {
+    <section class="left-out">
+      <h3>"Undetermined, and not counted"</h3>
+      <ul>
+        for entry in @entries key entry.fragment.id {
+          :undetermined(reason) = entry.finding else continue
+          <li>
+            <button class="link" on.click={screen.open_fragment(entry.fragment.id)}>
+              {entry.fragment.label}
+            </button>
+            <span>"{entry.fragment.ware}. {reason_text(reason, entry.error)}"</span>
+          </li>
+        }
+      </ul>
+    </section>
+  }
+}
