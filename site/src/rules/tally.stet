@@ -9,7 +9,7 @@ import ./lengths { to_float }
 pub data Vessel { key number: Int, group: Group }
 
 // A ware's name is spelled as its first fragment has it.
-pub data Tally { key name: Text, fragment_count: Size, vessels: List<Vessel> }
+pub data Tally { key name: Text, vessels: List<Vessel> }
 
 pub fn vessels(census: Census) -> List<Vessel> {
   List.filled_by(census.groups.size, at => Vessel { number: at + 1, group: census.groups[at] })
@@ -27,7 +27,6 @@ pub fn tallies(census: Census) -> List<Tally> {
   wares
     .map((key, names) => Tally {
       name: names[0],
-      fragment_count: names.size,
       vessels: all.filter(vessel => vessel.group.ware == key),
     })
     .sorted_by(tally => tally.vessels.first()?.number else all.size + 1)

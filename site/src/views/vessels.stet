@@ -3,15 +3,23 @@ import ../rules/lengths { to_float }
 import ../rules/tally { Tally, Vessel, tallies, whole_rims }
 import ../state/desk
 import ../state/screen
+import ./band_chart { Axis, BandChart, Legend }
 import ./ring { Ring }
-import ./words { band_text, count_text, reason_text }
+import ./words { count_text, reason_text }
 
 pub view Vessels() {
   live wares = tallies(desk.census)
 
   <div class="vessels">
     <Summary/>
-    if not desk.census.groups.is_empty() { <Shelf wares={@wares}/> }
+    if not desk.census.groups.is_empty() {
+      axis = Axis.over(desk.census.groups)
+      <Shelf wares={@wares}/>
+      <Legend/>
+      for ware in @wares {
+        if not ware.vessels.is_empty() { <BandChart ware={ware} axis={axis}/> }
+      }
+    }
     <LeftOut/>
   </div>
 }

@@ -1,0 +1,41 @@
+import test_tabs { BrowserTab, css }
+import ../helpers { open_mixed_tray, open_tray, spots }
+
+with test_tabs
+
+fn percent(tab: BrowserTab, target: Str, property: Str) -> F64 {
+  style = tab.attribute(target, "style") else ""
+  (style.cut_text("{property}: ").1 else "").cut('%').0.to_float()
+    else panic("there's no such style")
+}
+
+test "each ware lists its vessels, and each vessel its fragments' shares" {
+  tab = open_mixed_tray()
+  tab.click("Vessels 4")
+  expect tab.texts(css(".ware h3")) == ["Haji 2 vessels", "Sue 2 vessels"]
+  expect tab.texts(css(".ware li")) == ["H3 33.3%", "H1 25.2%", "H2 12.7%", "S1 55.5%", "S2 52.7%"]
+  tab.click("H2")
+  expect tab.value("Label") == "H2"
+}
+
+// The second's band is from 900 / 10 + 9 to 900 / 8 + 9, and the first's is from 91.9 to 110.
+test "the bars are drawn at their diameters, and the vessel's is where they overlap" {
+  tab = open_tray([
+    ("A", "Haji", spots([(-30.0, 0.0), (0.0, 10.0), (30.0, 0.0)])),
+    ("B", "Haji", spots([(-30.0, 0.0), (0.0, 9.0), (30.0, 0.0)])),
+  ])
+
+  tab.click("Vessels 1")
+  expect tab.texts(css(".vessel small"))[0] == "99.0–110.0 mm"
+  at_100 = percent(tab, css(".axis span", text: "100"), "left")
+  per_log = (percent(tab, css(".axis span", text: "120"), "left") - at_100) / (1.2).ln()
+  (bar, low, high) = each(
+    ("li:first-child .allowed", 91.9, 110.0),
+    ("li:last-child .allowed", 99.0, 121.5),
+    ("li:last-child .shared", 99.0, 110.0),
+  )
+
+  expect percent(tab, css(bar), "left").is_near(at_100 + (low / 100.0).ln() * per_log, 0.01)
+  expect percent(tab, css(bar), "width").is_near((high / low).ln() * per_log, 0.01)
+  expect percent(tab, css("li:first-child .recorded"), "left").is_near(at_100, 0.01)
+}
