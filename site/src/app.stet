@@ -7,6 +7,7 @@ import ./state/desk
 import ./state/hand
 import ./state/screen { Screen }
 import ./views/error_field { ErrorField }
+import ./views/register_table { RegisterTable }
 import ./views/vessels { Vessels }
 import ./views/words { count_text }
 import ./views/workshop { Workshop }
@@ -45,6 +46,7 @@ view Page() {
         match screen.shown {
           :measure => <Workshop/>
           :vessels => <Vessels/>
+          :register => <RegisterTable/>
         }
       </tabs.Panel>
     </main>

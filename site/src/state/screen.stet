@@ -4,6 +4,7 @@ import ./desk
 pub table Screen | label: Str {
   measure        | "Measure"
   vessels        | "Vessels"
+  register | "Register"
 }
 
 pub var shown = Screen.measure

@@ -1,0 +1,43 @@
+// Every fragment's results, to sort, search and download.
+import icons { Icon }
+import extra/data_table { DataTable }
+import ../rules/register
+import ../state/desk
+import ../state/screen
+
+pub view RegisterTable() {
+  live columns = [
+    data_table.column("label", "Label"),
+    data_table.column("ware", "Ware", filter: true),
+    data_table.column("finding", "Finding", filter: true),
+    data_table.column("low", "Narrowest (mm)"),
+    data_table.column("high", "Widest (mm)"),
+    data_table.column("recorded", "Recorded (mm)"),
+    data_table.column("length", "Length (mm)"),
+    data_table.column("share", "Share (%)"),
+    data_table.column("vessel", "Vessel"),
+  ]
+  live table = data_table.table(register.rows(desk.census), row => "{row.id}", @columns)
+
+  <section class="register">
+    <header>
+      <h2>"Register of fragments"</h2>
+      <button
+        on.click={Files.download(
+          Files.from_bytes("register.csv", "text/csv", register.to_csv(desk.census))
+        )}
+      >
+        <Icon name={icons.download}/>"Download as CSV"
+      </button>
+    </header>
+    <DataTable table={@table} label="Fragments" empty="The tray is empty.">
+      view cell(row, field) {
+        if field == "label" {
+          <button class="link" on.click={screen.open_fragment(row.id)}>{row.label}</button>
+        } else {
+          "{@table.cell_text(row, field)}"
+        }
+      }
+    </DataTable>
+  </section>
+}

@@ -1,0 +1,34 @@
+import csv
+import test_tabs { BrowserTab, css }
+import ../helpers { bowl, open_tray }
+
+with test_tabs
+
+fn open_register() -> BrowserTab {
+  tab = open_tray([("=A1", "土師器", bowl), ("A2", "Sue", []), ("A3", "Sue, gray", bowl)])
+  tab.click("Register")
+  tab
+}
+
+test "the register has each fragment's figures, and opens it" {
+  tab = open_register()
+  rows = tab.texts(css("tbody tr"))
+  expect rows[0] == "=A1 土師器 Measured 91.9 110.0 100.0 64.4 20.5 1"
+  expect rows[1] == "A2 Sue Undetermined: too few points"
+  expect rows[2] == "A3 Sue, gray Measured 91.9 110.0 100.0 64.4 20.5 2"
+  tab.click("A3")
+  expect tab.value("Label") == "A3"
+}
+
+test "the download has the same figures, and no formula that a spreadsheet would run" {
+  tab = open_register()
+  tab.click("Download as CSV")
+  file = tab.downloads()[0]
+  expect file.body.starts_with("\u{feff}")
+  expect csv.rows(file.text(), ',').map(row => row.join("|")) == [
+    "label|ware|finding|error_mm|narrowest_mm|widest_mm|recorded_mm|rim_length_mm|share_percent|vessel",
+    "'=A1|土師器|Measured|0.50|91.9|110.0|100.0|64.4|20.5|1",
+    "A2|Sue|Undetermined: too few points|0.50||||||",
+    "A3|Sue, gray|Measured|0.50|91.9|110.0|100.0|64.4|20.5|2",
+  ]
+}
