@@ -21,9 +21,10 @@ html, body { background: var(--desk) }
 /* The frame */
 
 .app { max-width: 96rem; margin-inline: auto; padding: 0 1.25rem 2rem }
-.masthead { display: flex; flex-wrap: wrap; align-items: center; gap: .5rem 1.75rem; padding-block: .75rem; margin-bottom: .75rem; border-bottom: 1px solid var(--rule) }
+.masthead { display: flex; flex-wrap: wrap; align-items: center; gap: .5rem 1.25rem; padding-block: .75rem; margin-bottom: .75rem; border-bottom: 1px solid var(--rule) }
 .masthead h1 { margin: 0; font-size: 1.35rem }
-.actions { display: flex; align-items: center; gap: .25rem; margin-inline-start: auto }
+.actions { display: flex; align-items: center; gap: .15rem }
+.masthead > .error-field { margin-inline-start: auto }
 .workshop { display: grid; grid-template-columns: 14.5rem minmax(0, 1fr) 19rem; grid-template-rows: auto 1fr; grid-template-areas: "tray bench findings" "tray points findings"; align-items: start; gap: 1rem 1.25rem }
 .tray { grid-area: tray }
 .bench { grid-area: bench }

@@ -8,6 +8,7 @@ import ./state/hand
 import ./state/screen { Screen }
 import ./views/error_field { ErrorField }
 import ./views/register_table { RegisterTable }
+import ./views/tray_menu { TrayMenu }
 import ./views/vessels { Vessels }
 import ./views/words { count_text }
 import ./views/workshop { Workshop }
@@ -72,8 +73,9 @@ view Masthead() {
         }
       }
     </tabs.Tabs>
+    <ErrorField/>
     <div class="actions">
-      <ErrorField/>
+      <TrayMenu/>
       <button
         class="ghost icon"
         aria-label="Undo"

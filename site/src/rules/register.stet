@@ -61,7 +61,10 @@ pub fn to_csv(census: Census) -> Text {
   for entry in census.entries {
     row = row_of(entry, census)
     for text in [row.label, row.ware, row.finding, "{entry.error}"] { out.write_cell(text) }
-    for length in [row.low, row.high, row.recorded, row.length] { out.write_cell(length?.text() else "") }
+    for length in [row.low, row.high, row.recorded, row.length] {
+      out.write_cell(length?.text() else "")
+    }
+
     out.write_cell(row.share?.text() else "")
     out.write_cell(row.vessel.map(number => "{number}") else "")
     out.end_row()

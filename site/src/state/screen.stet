@@ -4,7 +4,7 @@ import ./desk
 pub table Screen | label: Str {
   measure        | "Measure"
   vessels        | "Vessels"
-  register | "Register"
+  register       | "Register"
 }
 
 pub var shown = Screen.measure

@@ -3,6 +3,7 @@ import icons { Icon }
 import ../rules/entry { Entry }
 import ../state/desk
 import ./sherd { Thumbnail }
+import ./tray_menu { start_empty }
 import ./words { finding_text }
 
 pub view TrayList() {
@@ -27,6 +28,12 @@ pub view TrayList() {
         <Slot entry={entry} is_current={entry.fragment.id == @open_id}/>
       }
     </ul>
+    if desk.is_example {
+      <p class="muted">
+        "These are made up. "
+        <button class="link" on.click={start_empty()}>"Start your own"</button>
+      </p>
+    }
   </section>
 }
 

@@ -1,0 +1,25 @@
+import ./example { example_tray }
+
+test "what's written reads back, and merging it again changes nothing" {
+  var tray = example_tray(), fresh = Tray()
+  _ = tray.add("=007", "土師器, \"red\"")
+  _ = tray.add("3-4", "Sue")
+  merge(edit fresh, read(write(tray)))
+  expect fresh == tray
+  merge(edit fresh, read(write(tray)))
+  expect fresh == tray
+}
+
+test "columns are found by name, and a fragment's rows needn't be together" {
+  listed = read("Y_mm;X_mm;note;Ware;Label\n2;1;;Sue;A\n0;0;;Haji;B\n;;;;\n4;3;;sue;a\n")
+  expect listed.map(item => item.label) == ["A", "B"]
+  expect listed[0].spots == [Spot { x: 1.0, y: 2.0 }, Spot { x: 3.0, y: 4.0 }]
+}
+
+test "a bad row is named by its line" {
+  top = "label,ware,x_mm,y_mm\nA,Sue,1,2\n"
+  expect read("x,y\n1,2") fails Problem.no_headings
+  expect read(top + ",Sue,1,2") fails Problem.unnamed(3)
+  expect read(top + "A,Haji,1,2") fails Problem.two_wares(3)
+  expect read(top + "A,Sue,1,") fails typed_points.Mistake.not_a_pair(3)
+}

@@ -1,0 +1,65 @@
+import test_tabs { BrowserTab, css, open_tab }
+import ../helpers { bowl, open_bowl, saved_tray }
+
+with test_tabs
+
+fn open_file(tab: BrowserTab, name: Str, contents: [u8]) {
+  tab.add_file(name, "text/plain", contents)
+  tab.type(css("input[type=file][accept*=csv]"), name)
+}
+
+fn pick(tab: BrowserTab, item: Str) {
+  tab.click("Tray")
+  tab.click(item)
+}
+
+const top = "label,ware,x_mm,y_mm\n"
+
+test "a tray that's saved to a file comes back whole, with its arcs and its error" {
+  tab = open_bowl()
+  tab.press_in("Middle handle", "down")
+  tab.type("Measuring error", "1")
+  before = saved_tray(tab)
+  pick(tab, "Save to a file")
+  pick(tab, "Open the example")
+  expect tab.is_visible("18 fragments")
+  open_file(tab, "tray.json", tab.downloads()[0].body)
+  expect saved_tray(tab) == before
+}
+
+test "a CSV is added to the tray, and opening it twice doesn't count it twice" {
+  tab = open_bowl()
+  text = top + "B,Sue,-30,0\nB,Sue,0,10\nB,Sue,30,0\n"
+  open_file(tab, "one.csv", text)
+  expect tab.is_visible("Added 1 fragment, and updated 0.")
+  open_file(tab, "two.csv", text)
+  expect tab.is_visible("Added 0 fragments, and updated 1.")
+  expect saved_tray(tab).fragments.map(fragment => fragment.spots) == [bowl, bowl]
+}
+
+test "a CSV in Shift_JIS is read" {
+  tab = open_bowl()
+  open_file(tab, "excel.csv", concat([top, "B,", [0x93, 0x79, 0x8e, 0x74, 0x8a, 0xed], ",1,2"]))
+  expect saved_tray(tab).fragments[1].ware == "土師器"
+}
+
+test "a file with a mistake in it changes nothing" {
+  tab = open_bowl()
+  (text, message) = each(
+    (top + "B,Sue,1,2\nB,Sue,one,2\n", "Line 3 needs two numbers"),
+    (top + "B,Sue,1,2\n" + "A1,Sue,1,2\n".repeat(201), "200 points at most"),
+    (Text("\{\"name\": \"something else\"}"), "It isn't a saved tray."),
+    (Text(""), "wasn't opened"),
+  )
+
+  open_file(tab, "bad.csv", text)
+  expect tab.has_text(css(".toast"), message) and tab.is_disabled("Undo")
+}
+
+test "the example says that it's one, and emptying it can be undone" {
+  tab = open_tab("/")
+  tab.click("Start your own")
+  expect tab.is_visible("The tray is empty") and not tab.is_visible("Start your own")
+  tab.click("Undo")
+  expect tab.is_visible("18 fragments")
+}
