@@ -6,6 +6,7 @@ import ../geometry/point { Point }
 import ../rules/entry { Entry }
 import ../rules/measuring { best_arc }
 import ./desk
+import ./scan
 
 pub table Framing | label: Str {
   fragment        | "Fragment"
@@ -64,7 +65,7 @@ task follow_window {
 
 fn framed(entry: Entry?, wanted: Framing, within: Frame) -> Camera {
   var points = entry?.fragment.points() else []
-  rim = best_arc(points) else return Camera.framing(points, within, 40.0, least: 100.0)
+  rim = best_arc(points) else return Camera.framing(points, within, 40.0, least: blank_span())
 
   if wanted == :rim and entry?.finding is some(:measured(found)) {
     for circle in [found.narrowest, found.widest] {
@@ -78,3 +79,6 @@ fn framed(entry: Entry?, wanted: Framing, within: Frame) -> Camera {
   points.extend(clay.outline(rim, 0))
   Camera.framing(points, within, within.width * 0.15)
 }
+
+// How many millimeters a sheet with no arc shows.
+fn blank_span() -> F64 { scan.laid?.width_mm() else 100.0 }

@@ -25,3 +25,4 @@ svg:focus { outline: none }
 svg:focus-visible { outline: 2px solid var(--ink); outline-offset: -2px }
 
 .hint { position: absolute; top: .5rem; left: 50%; translate: -50%; width: max-content; max-width: 80%; margin: 0; padding: .15rem .7rem; border-radius: 1rem; background: color-mix(in srgb, var(--paper) 88%, transparent); color: var(--muted-foreground); font-size: .8rem; text-align: center; pointer-events: none }
+.end { margin-inline-start: auto }

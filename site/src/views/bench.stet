@@ -10,9 +10,11 @@ import ../rules/fragment { Grip }
 import ../rules/measuring { best_arc, in_mm }
 import ../state/hand
 import ../state/lens { Framing }
+import ../state/scan
 import ./misses { Misses }
 import ./paper { Paper }
 import ./sherd { Sherd }
+import ./tracing { ScanButton, Underlay }
 
 pub view Bench(entry: Entry) {
   live points = entry.fragment.points()
@@ -21,6 +23,7 @@ pub view Bench(entry: Entry) {
   <section class="bench" aria-label="Bench">
     <Tools/>
     <div class="sheet">
+      if scan.laid is some(picture) { <Underlay picture={picture}/> }
       <svg
         id="sheet"
         class="clay-{Clay.of(entry.fragment.ware).name}"
@@ -36,7 +39,7 @@ pub view Bench(entry: Entry) {
         on.keydown={hand.press_key(event)}
       >
         <Paper camera={lens.camera} frame={lens.frame}/>
-        if best_arc(@points) is some(rim) {
+        if scan.laid is none and best_arc(@points) is some(rim) {
           <g class="body"><Sherd rim={rim} id={entry.fragment.id} camera={lens.camera}/></g>
         }
         <AllowedCircles entry={entry}/>
@@ -91,6 +94,7 @@ view Tools() {
     >
       <Icon name={icons.zoom_in}/>
     </button>
+    <div class="end"><ScanButton/></div>
   </div>
 }
 
