@@ -1,4 +1,9 @@
+import random
 import test_tabs { css, open_tab }
+import ./geometry/point { Point }
+import ./helpers { open_tray }
+import ./rules/fragment { Name, Spot, most_points }
+import ./rules/tray { most_fragments }
 
 with test_tabs
 
@@ -9,4 +14,30 @@ test "a first visit opens on the example tray, with its first fragment chosen" {
   expect tab.count(css(".tray .undetermined")) == 2
   tab.click("Open SK12-06")
   expect tab.texts(css(".tray [aria-current=true]")) == ["SK12-06 Haji Undetermined"]
+}
+
+// Rims of many sizes, whose points are each a little off.
+fn full_tray() -> List<(Name, Name, List<Spot>)> {
+  var chance = random.new(1)
+  List.filled_by(most_fragments, at => {
+    (radius, sweep) = (50.0 + chance.float() * 150.0, 0.3 + chance.float() * 1.5)
+    count = if at == 0 { most_points } else { 15 }
+    points = List.filled_by(count, step => {
+      Point.toward(sweep * F64(step) / F64(count)) * (radius + chance.float() * 0.6)
+    })
+
+    ("F{at}", "Ware {at % 3}", points.filter_map(point => Spot.near(point)))
+  })
+}
+
+test "the page works with a full tray, and the most points that a fragment can have" {
+  set_time_limit(120s)
+  tab = open_tray(full_tray())
+  expect tab.is_visible("500 fragments") and tab.count(css(".mark")) == 200
+  tab.click("Open F1")
+  tab.type("Measuring error", "0.6")
+  tab.click("Open F0")
+  tab.press_in("Middle handle", "up")
+  tab.press("up")
+  expect tab.texts(css(".misses p"))[0].starts_with("Your arc")
 }

@@ -29,8 +29,13 @@ pub fn Curve.worst_miss(self, points: [Point]) -> F64 {
 
 // Moves the curve in or out until it misses the points by as much on one side as on the other.
 pub fn Curve.balanced(self, points: [Point]) -> Curve {
-  offsets = points.map(point => @offset(point))
-  shift = ((offsets.min() else 0.0) + (offsets.max() else 0.0)) / 2.0
+  var (least, most) = (F64.infinity(), -F64.infinity())
+  for point in points {
+    offset = @offset(point)
+    (least, most) = (min(least, offset), max(most, offset))
+  }
+
+  shift = (least + most) / 2.0
   match self {
     :circle(circle) => :circle(Circle { ..circle, radius: circle.radius + shift })
     :line(line) =>
