@@ -42,6 +42,12 @@ html, body { background: var(--desk) }
 
 @media (max-width: 760px) {
   .app { padding-inline: .75rem }
+  .masthead { gap: .25rem }
+  .masthead h1 { flex: 1; font-size: 1.05rem }
+  .masthead > [role="tablist"] { order: 1; width: 100% }
+  .masthead > .error-field { order: 2; width: 100%; margin-top: .35rem }
+  .actions { gap: 0 }
+  .actions > button { padding-inline: .4rem }
   .workshop { grid-template-columns: minmax(0, 1fr); grid-template-rows: none; grid-template-areas: "tray" "bench" "findings" "points" }
 }
 

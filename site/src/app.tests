@@ -41,3 +41,18 @@ test "the page works with a full tray, and the most points that a fragment can h
   tab.press("up")
   expect tab.texts(css(".misses p"))[0].starts_with("Your arc")
 }
+
+test "every screen fits a phone" {
+  tab = open_tab("/")
+  tab.resize(375, 700)
+  expect not tab.overflows_horizontally(css(".listing div"))
+  for name in ["Measure", "Vessels 6", "Register"] {
+    tab.click(name)
+    expect not tab.overflows_horizontally(css("html"))
+  }
+}
+
+test "nothing that's done at random breaks the page" {
+  set_time_limit(120s)
+  open_tab("/").run_random_steps(60)
+}

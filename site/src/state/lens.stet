@@ -73,7 +73,7 @@ fn framed(entry: Entry?, wanted: Framing, within: Frame) -> Camera {
       points.extend([circle.center - corner, circle.center + corner])
     }
 
-    return Camera.framing(points, within, 40.0)
+    return Camera.framing(points, within, 46.0)
   }
 
   points.extend(clay.outline(rim, 0))

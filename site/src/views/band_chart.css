@@ -27,7 +27,7 @@ li button { display: block; justify-self: start; max-width: 95%; min-height: 0; 
 @media (max-width: 760px) {
   .ware { --title: 0rem; --label: 4.75rem; --share: 2.9rem }
   header h3 { grid-column: 1 / -1 }
-  .axis { grid-column: 2 }
+  .axis { grid-column: 2; font-size: .65rem }
   .vessel { grid-template-columns: minmax(0, 1fr) }
   .vessel p { display: flex; flex-wrap: wrap; align-items: baseline; gap: 0 .6rem; margin-bottom: .25rem }
   .legend { justify-content: start }

@@ -1,66 +1,24 @@
-// The sheet on which a fragment is plotted and its arc is fitted.
+// The sheet, with its tools above it and the arc's misses below.
 import icons { Icon }
-import ../drawing/camera { Camera, trace_arc }
-import ../drawing/clay { Clay }
-import ../geometry/arc { Arc, Handle }
-import ../geometry/fitting
-import ../geometry/point { Point }
 import ../rules/entry { Entry }
-import ../rules/fragment { Grip }
-import ../rules/measuring { best_arc, in_mm }
-import ../state/hand
 import ../state/lens { Framing }
-import ../state/scan
 import ./misses { Misses }
-import ./paper { Paper }
-import ./sherd { Sherd }
-import ./tracing { ScanButton, Underlay }
+import ./sheet { Sheet }
+import ./tracing { ScanButton }
 
 pub view Bench(entry: Entry) {
-  live points = entry.fragment.points()
   live arc = entry.fragment.arc()
 
   <section class="bench" aria-label="Bench">
     <Tools/>
-    <div class="sheet">
-      if scan.laid is some(picture) { <Underlay picture={picture}/> }
-      <svg
-        id="sheet"
-        class="clay-{Clay.of(entry.fragment.ware).name}"
-        viewBox="0 0 {lens.frame.width} {lens.frame.height}"
-        role="group"
-        aria-label="Plot of {entry.fragment.label}"
-        tabindex="0"
-        on.pointerdown={hand.press(event)}
-        on.pointermove={hand.move(event)}
-        on.pointerup={hand.lift(event)}
-        on.pointercancel={hand.cancel(event)}
-        on.wheel={hand.turn_wheel(event)}
-        on.keydown={hand.press_key(event)}
-      >
-        <Paper camera={lens.camera} frame={lens.frame}/>
-        if scan.laid is none and best_arc(@points) is some(rim) {
-          <g class="body"><Sherd rim={rim} id={entry.fragment.id} camera={lens.camera}/></g>
-        }
-        <AllowedCircles entry={entry}/>
-        if @arc is some(arc) { <FittedArc arc={arc}/> }
-        for at, point in @points key at {
-          is_missed =
-            @arc is some(arc) and not fitting.fits(arc.curve(), [point], in_mm(entry.error))
-          <Mark at={at} point={point} error={in_mm(entry.error)} is_missed={is_missed}/>
-        }
-        if @arc is some(arc) {
-          for handle in Handle.all { <Knob arc={arc} handle={handle}/> }
-        }
-      </svg>
-      <p class="hint">
-        if @arc is none {
-          "Click along the rim's edge to plot three or more points, or type them in below."
-        } else {
-          "Drag the blue handles to fit the arc. Click to add a point."
-        }
-      </p>
-    </div>
+    <p class="hint">
+      if @arc is none {
+        "Click along the rim to plot three or more points, or type them below."
+      } else {
+        "Drag the three blue handles to fit the arc. Click to add a point."
+      }
+    </p>
+    <Sheet entry={entry} arc={@arc}/>
     if @arc is some(arc) { <Misses entry={entry} arc={arc}/> }
   </section>
 }
@@ -96,84 +54,4 @@ view Tools() {
     </button>
     <div class="end"><ScanButton/></div>
   </div>
-}
-
-// The narrowest and the widest circle that fit, and the space between them.
-view AllowedCircles(entry: Entry) {
-  match entry.finding {
-    :measured(found) => {
-      (narrowest, widest) =
-        (lens.camera.circle_path(found.narrowest), lens.camera.circle_path(found.widest))
-      <path class="between" d="{narrowest} {widest}"/>
-      <path class="limit narrowest" d={narrowest}/>
-      <path class="limit widest" d={widest}/>
-    }
-    :undetermined(:too_straight(some(narrowest))) => <path
-      class="limit narrowest"
-      d={lens.camera.circle_path(narrowest)}
-    />
-    :undetermined(_) => {}
-  }
-}
-
-view FittedArc(arc: Arc) {
-  if arc.curve() is :circle(circle) and circle.radius < 5000.0 {
-    <path class="rest" d={lens.camera.circle_path(circle)}/>
-  }
-  <path class="arc" d={lens.camera.path(trace_arc(arc))}/>
-}
-
-view Mark(at: Size, point: Point, error: F64, is_missed: Bool) {
-  <Grabbable
-    grip={:point(at)}
-    point={point}
-    name="Point {at + 1}"
-    id="point-{at + 1}"
-    class="mark"
-    class.missed={is_missed}
-  >
-    <circle class="reach" r="10"/>
-    <circle class="error" r={error * lens.camera.scale}/>
-    <circle class="dot" r={(error * lens.camera.scale - 1.5).clamp(2.0, 3.0)}/>
-  </Grabbable>
-}
-
-table handle_name(handle: Handle) -> Str {
-  :start  => "First handle"
-  :middle => "Middle handle"
-  :end    => "Last handle"
-}
-
-// A handle stands off from the arc on a stalk, so that it doesn't hide the point under it.
-view Knob(arc: Arc, handle: Handle) {
-  live foot = arc.handle(handle)
-  live outward = arc.outward(arc.fraction_of(@foot))
-  live tip = Point { x: @outward.x, y: -@outward.y } * 30.0
-
-  <Grabbable
-    grip={:handle(handle)}
-    point={@foot}
-    name={handle_name(handle)}
-    class="knob {handle.name}"
-  >
-    <path class="stalk" d="M 0 0 L {camera.pair(@tip)}"/>
-    <circle class="reach" cx={@tip.x} cy={@tip.y} r="18"/>
-    <circle class="head" cx={@tip.x} cy={@tip.y} r="8"/>
-  </Grabbable>
-}
-
-view Grabbable(grip: Grip, point: Point, name: Str, children: view(), ...g) {
-  <g
-    transform="translate({camera.pair(lens.camera.show(point))})"
-    role="button"
-    tabindex="0"
-    aria-label={name}
-    aria-description="At {point.x.to_fixed(1)}, {point.y.to_fixed(1)}. The arrow keys move it."
-    on.pointerdown={hand.touch(grip)}
-    on.pointermove={}
-    on.keydown={hand.press_key_on(grip, event)}
-    ...
-  >
-    children()
-  </g>
 }

@@ -16,7 +16,7 @@ pub view Identity(fragment: Fragment) {
       class="ghost icon"
       aria-label="Delete this fragment"
       data-tip="Delete this fragment"
-      on.click={desk.delete_current()}
+      on.click={if event.click_count <= 1 { desk.delete_current() }}
     >
       <Icon name={icons.trash_2}/>
     </button>

@@ -4,6 +4,7 @@ label { width: 100% }
 textarea { max-height: 14rem; font-variant-numeric: tabular-nums }
 p { margin: 0; font-size: .9rem }
 .listing { flex: 2.2 1 21rem; min-width: 0 }
-.listing { padding-inline: .65rem; border: 1px solid var(--rule); border-radius: var(--radius); overflow: hidden; background: var(--background) }
+.listing { padding-inline: .625rem; border: 1px solid var(--rule); border-radius: var(--radius); overflow: hidden; background: var(--background) }
 .listing :global(td) { padding-block: .2rem }
-input { width: 100%; min-width: 0; height: 1.9rem; min-height: 0; padding: 0 .4rem; border-color: var(--rule); text-align: end; font-variant-numeric: tabular-nums }
+.listing :global(td:has(input)) { padding-inline: .2rem }
+input { width: 100%; min-width: 0; height: 1.9rem; min-height: 0; padding: 0 .3rem; border-color: var(--rule); text-align: end; font-variant-numeric: tabular-nums }

@@ -73,10 +73,10 @@ fn correct(row: Row, to: Spot) {
 
 view PointTable(fragment: Fragment) {
   live columns = [
-    data_table.column("number", "Point", sortable: false, width: 60),
-    data_table.column("x", "x", sortable: false, width: 96),
-    data_table.column("y", "y", sortable: false, width: 96),
-    data_table.column("miss", "Off arc", sortable: false, width: 76),
+    data_table.column("number", "No.", sortable: false, width: 48),
+    data_table.column("x", "x", sortable: false, width: 80),
+    data_table.column("y", "y", sortable: false, width: 80),
+    data_table.column("miss", "Off arc", sortable: false, width: 70),
     data_table.actions_column("Remove", width: 48),
   ]
   live table = data_table.table(rows_of(fragment), row => "{row.number}", @columns, is_paged: false)
@@ -109,11 +109,12 @@ view PointTable(fragment: Fragment) {
   </div>
 }
 
+// The next row moves up under the pointer, and a double click mustn't remove that one too.
 view RemoveButton(number: Size) {
   <button
     class="ghost icon small"
     aria-label="Remove point {number}"
-    on.click={desk.change_current(fragment => fragment.remove_point(number - 1))}
+    on.click={if event.click_count <= 1 { desk.change_current(it => it.remove_point(number - 1)) }}
   >
     <Icon name={icons.x}/>
   </button>

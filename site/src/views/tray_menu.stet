@@ -16,12 +16,13 @@ const largest_file = 8_000_000
 pub view TrayMenu() {
   <uploads.FileButton
     class="ghost"
+    aria-label="Open"
     accept=".csv,.tsv,.txt,.json"
     multiple={false}
     data-tip="Open a saved tray, or a CSV of label, ware, x_mm and y_mm"
     on.files={for file in value { open(file) }}
   >
-    <Icon name={icons.folder_open}/>"Open"
+    <Icon name={icons.folder_open}/><span class="wide-only">"Open"</span>
   </uploads.FileButton>
   <Menu class="ghost">
     view label() { "Tray" <Icon name={icons.chevron_down}/> }
