@@ -24,7 +24,7 @@ pub data Measurement {
 pub type Reason =
   | too_few
   | too_short
-  | too_straight(narrowest: Circle?)
+  | too_straight(narrowest: Circle?, widest: Curve)
   | scattered(needed_error: F64)
   | ambiguous
 
@@ -50,8 +50,8 @@ fn bound(points: [Point], error: F64) -> Measurement {
   loosest = fitting.widest(points, error) else fail scattered
   tightest = fitting.narrowest(points, error)
   (:circle(closest), :circle(widest), some(narrowest)) =
-    (best, loosest, tightest) else fail Reason.too_straight(tightest)
-  if widest.diameter() > to_float(widest_rim) { fail Reason.too_straight(tightest) }
+    (best, loosest, tightest) else fail Reason.too_straight(tightest, loosest)
+  if widest.diameter() > to_float(widest_rim) { fail Reason.too_straight(tightest, loosest) }
 
   band = band_between(narrowest, widest) else fail scattered
   miss = best.worst_miss(points)

@@ -22,7 +22,7 @@ test "a crumb is too short, however bent it is" {
 }
 
 test "a fragment is too straight if a line fits it, or a circle wider than any pot" {
-  expect measure(chord(30.0, each(0.0, 0.5, 1.0, 1.4)), 0.5) is :undetermined(:too_straight(_))
+  expect measure(chord(30.0, each(0.0, 0.5, 1.0, 1.4)), 0.5) is :undetermined(:too_straight(_, _))
   expect measure(chord(30.0, 1.5), 0.5) is :measured(_)
 }
 

@@ -24,7 +24,7 @@ pub Row is fields.Fields
 table reason_name(reason: Reason) -> Str {
   :too_few         => "too few points"
   :too_short       => "too short"
-  :too_straight(_) => "too straight"
+  :too_straight(_, _) => "too straight"
   :scattered(_)    => "no circle fits"
   :ambiguous       => "too bunched"
 }

@@ -21,11 +21,11 @@ pub view Misses(entry: Entry, arc: Arc) {
   <div class="misses">
     <header>
       <p role="status" class.off={@missed > 0}>
-        match arc.curve() {
-          :circle(circle)
-            if circle.radius
-              < 5000.0 => "{@whose} is {circle.diameter().to_fixed(1)} mm across, and "
-          else => "{@whose} is straight, and "
+        // An undetermined fragment gets no figure, which might be taken for its diameter.
+        if entry.piece is not none and arc.curve() is :circle(circle) and circle.radius < 5000.0 {
+          "{@whose} is {circle.diameter().to_fixed(1)} mm across, and "
+        } else {
+          "{@whose} " if @missed == 0 { "is " }
         }
         if @missed == 0 {
           <strong>"within error of all {@points.size} points."</strong>

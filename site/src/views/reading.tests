@@ -30,7 +30,11 @@ test "a straight fragment is undetermined, and has no share" {
 
   // The narrowest is 900 / 1.5 + 0.5.
   expect tab.has_text(css(".diameter"), "All that can be said is that it's over 600 mm.")
-  expect tab.count(css(".widest")) == 0 and tab.count(css(".narrowest")) == 1
+  expect not tab.has_text(css(".misses p"), "mm across")
+
+  // The shading runs from the narrowest circle out to a straight line.
+  expect tab.attribute(css(".narrowest"), "d")?.contains(" A ") == true
+  expect tab.attribute(css(".widest"), "d")?.contains(" A ") == false
 }
 
 test "a stray point is reported, with the error that it would take" {

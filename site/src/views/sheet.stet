@@ -2,6 +2,7 @@
 import ../drawing/camera { trace_arc }
 import ../drawing/clay { Clay }
 import ../geometry/arc { Arc, Handle }
+import ../geometry/curve { Circle, Curve, Line }
 import ../geometry/fitting
 import ../geometry/point { Point }
 import ../rules/entry { Entry }
@@ -51,22 +52,32 @@ pub view Sheet(entry: Entry, arc: Arc?) {
   </div>
 }
 
-// The narrowest and the widest circle that fit, and the space between them.
 view AllowedCircles(entry: Entry) {
   match entry.finding {
-    :measured(found) => {
-      (narrowest, widest) =
-        (lens.camera.circle_path(found.narrowest), lens.camera.circle_path(found.widest))
-      <path class="between" d="{narrowest} {widest}"/>
-      <path class="limit narrowest" d={narrowest}/>
-      <path class="limit widest" d={widest}/>
-    }
-    :undetermined(:too_straight(some(narrowest))) => <path
-      class="limit narrowest"
-      d={lens.camera.circle_path(narrowest)}
-    />
+    :measured(found) => <Between narrowest={found.narrowest} widest={:circle(found.widest)}/>
+    :undetermined(:too_straight(some(narrowest), widest)) => <Between narrowest={narrowest} widest={widest}/>
     :undetermined(_) => {}
   }
+}
+
+// The narrowest and the widest curve that fit, and the space between them.
+view Between(narrowest: Circle, widest: Curve) {
+  live inner = lens.camera.circle_path(narrowest)
+  live outer = match widest {
+    :circle(circle) => lens.camera.circle_path(circle)
+    :line(line) => "{lens.camera.path(side_of(line, narrowest.center))} Z"
+  }
+
+  <path class="between" d="{@inner} {@outer}"/>
+  <path class="limit narrowest" d={@inner}/>
+  <path class="limit widest" d={@outer}/>
+}
+
+// The corners of a square that covers the sheet on the side of a line where `inside` is.
+fn side_of(line: Line, inside: Point) -> List<Point> {
+  along = line.direction * 20_000.0
+  across = along.turned_left() * Curve.line(line).offset(inside).sign()
+  [-along, along, along + across, across - along].map(corner => line.origin + corner)
 }
 
 view FittedArc(arc: Arc) {

@@ -17,7 +17,7 @@ pub fn reason_text(reason: Reason, error: Tolerance) -> Text {
   match reason {
     :too_few => "It takes three different points to make an arc."
     :too_short => "It's too short to show a curve at ±{error} mm."
-    :too_straight(narrowest) => {
+    :too_straight(narrowest, _) => {
       least = if narrowest is some(circle) and circle.diameter() < to_float(widest_rim) {
         " All that can be said is that it's over {circle.diameter().floor().to_fixed(0)} mm."
       } else {
