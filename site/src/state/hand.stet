@@ -6,8 +6,11 @@ import ../rules/fragment { Grip, Spot }
 import ./desk
 import ./lens
 
-// `offset` goes from the pointer to what it holds, so that nothing jumps as it's picked up.
-data Hold { pointer: Int, grip: Grip, offset: Point }
+// `offset` goes from the pointer to what it holds, so that nothing jumps as it's picked up. A point
+// is a measurement, so it stays put until the pointer has clearly left `resting_at`.
+data Hold { pointer: Int, grip: Grip, offset: Point, resting_at: Point? }
+
+const tremor_pixels = 4.0
 
 var hold: Hold? = none
 
@@ -34,11 +37,17 @@ pub fn press(event: PointerEvent) {
 fn pick_up(grip: Grip, event: PointerEvent) {
   desk.begin_draft()
   position = desk.draft?.position_of(grip) else return desk.drop_drafts()
-  @hold = Hold { pointer: event.id, grip, offset: position - point_under(event) }
+  resting_at = if grip is :point(_) { pixel_of(event) } else { none }
+  @hold = Hold { pointer: event.id, grip, offset: position - point_under(event), resting_at }
 }
 
 pub fn move(event: PointerEvent) {
-  if @hold is some(held) and held.pointer == event.id {
+  if edit @hold is some(held) and held.pointer == event.id {
+    if held.resting_at is some(start) and start.distance_to(pixel_of(event)) < tremor_pixels {
+      return
+    }
+
+    held.resting_at = none
     (grip, to) = (held.grip, point_under(event) + held.offset)
     desk.change_draft(fragment => fragment.move(grip, to))
   } else if @pointers.move(event) is some(motion) {
@@ -116,11 +125,13 @@ fn nudge(grip: Grip, step: Point) {
   )
 }
 
+fn pixel_of(event: PointerEvent) -> Point { Point { x: event.x, y: event.y } }
+
 // Events are in the screen's pixels, and the sheet may be drawn at any size.
 fn units_per_pixel(event: PointerEvent) -> F64 { lens.frame.width / event.width }
 
 fn point_under(event: PointerEvent) -> Point {
-  lens.camera.point_under(Point { x: event.x, y: event.y } * units_per_pixel(event))
+  lens.camera.point_under(pixel_of(event) * units_per_pixel(event))
 }
 
 fn in_drawing(motion: Motion, event: PointerEvent) -> Motion {

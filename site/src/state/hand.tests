@@ -84,6 +84,34 @@ test "a drag that's interrupted changes nothing" {
   expect verdict(tab) == best_fit and tab.is_disabled("Undo")
 }
 
+test "a shaky click doesn't move a point" {
+  tab = open_bowl()
+  from = drawn_at(tab, "#point-2")
+  point_at(tab, from)
+  tab.pointer_down()
+  point_at(tab, from + Point { x: 2.0 })
+  tab.pointer_up()
+  expect tab.is_disabled("Undo") and tab.is_focused("Point 2")
+}
+
+test "a second finger doesn't disturb a handle that's held, and two on the paper zoom it" {
+  tab = open_bowl()
+  (from, before) = (middle_knob(tab), scale(tab))
+  tab.finger_down(css(sheet), from.x, from.y)
+  tab.finger_down(css(sheet), 300.0, 350.0, finger: 2)
+  tab.finger_move(css(sheet), from.x, from.y - 20.0)
+  tab.finger_up(finger: 2)
+  tab.finger_up()
+  expect verdict(tab).starts_with("Your arc") and scale(tab) == before
+
+  tab.finger_down(css(sheet), 300.0, 350.0)
+  tab.finger_down(css(sheet), 400.0, 350.0, finger: 2)
+  tab.finger_move(css(sheet), 500.0, 350.0, finger: 2)
+  tab.finger_up(finger: 2)
+  tab.finger_up()
+  expect (scale(tab) / before).is_near(2.0, 0.05) and saved_tray(tab).fragments[0].spots == bowl
+}
+
 test "dragging a point moves the band" {
   tab = open_bowl()
   (from, mm) = (drawn_at(tab, "#point-2"), scale(tab))

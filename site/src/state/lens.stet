@@ -30,6 +30,13 @@ pub live camera = match @pinned {
 pub fn pin() { @pinned = (@open_id, @camera) }
 pub fn unpin() { @pinned = none }
 
+// Moves the camera only if it has to.
+pub fn bring_into_view(point: Point) {
+  drawn = @camera.show(point)
+  if 0.0 < drawn.x < @frame.width and 0.0 < drawn.y < @frame.height { return }
+  unpin()
+}
+
 pub fn reframe(wanted: Framing) {
   @framing = wanted
   unpin()

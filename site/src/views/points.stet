@@ -68,7 +68,7 @@ fn rows_of(fragment: Fragment) -> List<Row> {
 
 fn correct(row: Row, to: Spot) {
   desk.change_current(fragment => fragment.move(:point(row.number - 1), to.point()))
-  lens.unpin()
+  lens.bring_into_view(to.point())
 }
 
 view PointTable(fragment: Fragment) {

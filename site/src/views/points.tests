@@ -1,5 +1,5 @@
 import test_tabs { css }
-import ../helpers { bowl, open_bowl, open_tray, saved_tray, spots }
+import ../helpers { bowl, drawn_at, open_bowl, open_tray, saved_tray, spots }
 
 with test_tabs
 
@@ -43,4 +43,16 @@ test "a point can be corrected or removed in the table" {
   tab.type("y of point 2", "9")
   tab.double_click("Remove point 1")
   expect saved_tray(tab).fragments[0].spots == spots([(0.0, 9.0), (31.5, 0.0)])
+}
+
+test "the sheet holds still for a small correction, and follows a large one" {
+  tab = open_bowl()
+  tab.click("Zoom out")
+  before = drawn_at(tab, "#point-1")
+  tab.type("x of point 3", "35")
+  tab.press("enter")
+  expect drawn_at(tab, "#point-1") == before
+  tab.type("x of point 3", "350")
+  tab.press("enter")
+  expect drawn_at(tab, "#point-3").x < 720.0
 }
