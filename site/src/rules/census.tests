@@ -1,6 +1,7 @@
 import ../geometry/point { Point }
-import ./fragment { Fragment, Name, Spot }
+import ./fragment { Coordinate, Fragment, Name, Spot }
 import ./lengths { Band }
+import ./measuring { Tolerance }
 
 fn rim(diameter: F64, degrees: F64) -> List<Spot> {
   List.filled_by(9, at => {
@@ -52,4 +53,24 @@ test "an arc that fits gives the reading, one that doesn't is passed over, and n
   piece = Entry(fragment, 0.5).piece else panic("this can be measured")
   expect piece.band == Band { low: 91.9, high: 110.0 }
   expect lengths.to_float(piece.reading).is_near(expected, 0.11)
+}
+
+type Place = Int where -4 <= it <= 4
+
+// A coarse grid gives repeated points, points in a row and exact ties. Spread out, it reaches the
+// corners of the sheet.
+test "any points give a finding, and an arc that can be drawn" (
+  places: List<(Place, Place)>,
+  error: Tolerance,
+) {
+  spacing = each(1, 100, 1000, 25_000)
+  spots = places.first_items(12)
+    .map(((x, y)) => Spot { x: Coordinate.units(x * spacing), y: Coordinate.units(y * spacing) })
+  var tray = Tray().with_error(error)
+  _ = tray.add("A", "Haji", spots: spots)
+  census = Census.of(tray)
+  expect census.groups.size + census.undetermined().size == 1
+  arc = tray.fragments[0].arc() else return
+  expect arc.length() > 0.0 and arc.at(0.3).length().is_finite()
+  expect spots.all(spot => arc.fraction_of(spot.point()).is_finite())
 }

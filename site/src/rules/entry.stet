@@ -14,7 +14,10 @@ pub type Entry {
   // Only a measurable fragment has a piece to be grouped, and the piece says what was found.
   claim (@piece is none) == (@finding is :undetermined(_))
   claim if @piece is some(piece) and @finding is :measured(found) {
-    piece.id == @fragment.id and piece.band == found.band and piece.length == found.length
+    piece.id == @fragment.id
+      and piece.ware == name_key(@fragment.ware)
+      and piece.band == found.band
+      and piece.length == found.length
   }
 
 pub fn Entry.new(fragment: Fragment, error: Tolerance) -> Entry {

@@ -52,7 +52,9 @@ fn Group.add(edit self, piece: Piece) {
 // The diameters that the vessel could have had: those that every piece allows, and that are wide
 // enough to hold them all.
 pub fn Group.possible(self) -> Band {
-  claim every diameter: Diameter { result.has(diameter) == could_lie_on(@pieces, diameter) }
+  claim every diameter: Diameter {
+    (result.low <= diameter <= result.high) == could_lie_on(@pieces, diameter)
+  }
 
   Band { low: max(@band.low, least_diameter(@length)), high: @band.high }
 }

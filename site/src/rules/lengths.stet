@@ -40,9 +40,11 @@ pub fn least_diameter(length: Length) -> Diameter {
 
 pub type Percent = Decimal(1)
 
-// How much of a whole rim this length is. It rounds down, so shares never add up to over 100.
+// How much of a whole rim this length is. It rounds down, so shares never add up to over 100. A
+// rim that's nearly whole can be too long for the narrow end of its band, and is then 100.
 pub fn share(length: Length, diameter: Diameter) -> Percent {
-  claim (result.units <= 1000) and result.units >= 0
+  spec whole = circumference(diameter).units
+  claim result.units == if length.units < whole { length.units * 1000 / whole } else { 1000 }
 
   Percent.units(min(1000, length.units * 1000 / circumference(diameter).units))
 }

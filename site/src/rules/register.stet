@@ -22,11 +22,11 @@ pub data Row {
 pub Row is fields.Fields
 
 table reason_name(reason: Reason) -> Str {
-  :too_few         => "too few points"
-  :too_short       => "too short"
+  :too_few            => "too few points"
+  :too_short          => "too short"
   :too_straight(_, _) => "too straight"
-  :scattered(_)    => "no circle fits"
-  :ambiguous       => "too bunched"
+  :scattered(_)       => "no circle fits"
+  :ambiguous          => "too bunched"
 }
 
 pub fn rows(census: Census) -> List<Row> { census.entries.map(entry => row_of(entry, census)) }

@@ -9,9 +9,9 @@ import ../rules/fragment { Fragment }
 import ../rules/measuring { Tolerance }
 import ../rules/tray { Refusal, Tray }
 
-const first_tray = example_tray()
+live first_tray = example_tray()
 
-live store = storage.slot("tray", first_tray, on.outside_change: forget_steps())
+live store = storage.slot("tray", @first_tray, on.outside_change: forget_steps())
 
 // Undo goes back to the fragment that was open too, so that what it did can be seen.
 data Step { tray: Tray, chosen_id: Int? }
@@ -29,7 +29,7 @@ pub live tray = @store.value.with_error(@trial_error else @store.value.error)
 pub live census = Census.of(@tray)
 pub live can_undo = @history.can_undo()
 pub live can_redo = @history.can_redo()
-pub live is_example = @tray.fragments == first_tray.fragments
+pub live is_example = @tray.fragments == @first_tray.fragments
 pub live is_unreadable = @store.is_unreadable
 
 live saved_entry: Entry? = chosen_entry() else @census.entries.first()

@@ -55,7 +55,10 @@ pub view Sheet(entry: Entry, arc: Arc?) {
 view AllowedCircles(entry: Entry) {
   match entry.finding {
     :measured(found) => <Between narrowest={found.narrowest} widest={:circle(found.widest)}/>
-    :undetermined(:too_straight(some(narrowest), widest)) => <Between narrowest={narrowest} widest={widest}/>
+    :undetermined(:too_straight(some(narrowest), widest)) => <Between
+      narrowest={narrowest}
+      widest={widest}
+    />
     :undetermined(_) => {}
   }
 }
