@@ -27,6 +27,9 @@ test "the bars are drawn at their diameters, and the vessel's is where they over
 
   tab.click("Vessels 1")
   expect tab.texts(css(".vessel small"))[0] == "99.0–110.0 mm"
+
+  // The lengths are 64.4 and 63.5, and they weigh the readings 100 and 109 to a diameter of 104.4.
+  expect tab.texts(css(".ware li")) == ["A 19.6%", "B 19.3%"]
   at_100 = percent(tab, css(".axis span", text: "100"), "left")
   per_log = (percent(tab, css(".axis span", text: "120"), "left") - at_100) / (1.2).ln()
   (bar, low, high) = each(

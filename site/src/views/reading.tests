@@ -43,3 +43,19 @@ test "a stray point is reported, with the error that it would take" {
   expect tab.has_text(css(".diameter"), "or allow ±1.01 mm.")
   expect tab.has_text(css(".misses p"), "misses 4 of 4 points.")
 }
+
+// The corridor's edge stands for 0.5 mm, and the middle point is left 0.3 mm outside the arc.
+test "the strip draws each point's miss on its own side, to the corridor's scale" {
+  tab = open_bowl()
+  for _ in 0..3 { tab.press_in("Middle handle", "down") }
+  (edge, axis) = (numbers(tab, ".corridor", "y")[0], numbers(tab, ".misses .axis", "d")[1])
+  heights = [1, 2].map(at => numbers(tab, ".miss:nth-of-type({at}) circle", "cy")[0])
+  expect heights[0].is_near(axis, 0.01)
+  expect heights[1].is_near(axis + (edge - axis) * 0.6, 0.01)
+}
+
+// The ring is 96 across for 100 mm, so the chord's ends are 28.8 to either side of the middle.
+test "the share's picture has the fragment on its rim, at its own length" {
+  outline = numbers(open_bowl(), ".survival .sherd", "d")
+  expect outline[0].is_near(50.0 - 28.8, 0.1) and outline[1].is_near(50.0 - 38.4, 0.1)
+}

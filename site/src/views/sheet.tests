@@ -24,3 +24,13 @@ test "the paper's numbers are under the points that have them" {
   x = tab.attribute(css(".paper text[text-anchor]", text: "30"), "x")?.to_float() else 0.0
   expect x.is_near(drawn_at(tab, "#point-3").x, 0.02)
 }
+
+test "the arc is drawn along its circle, from the first point to the last" {
+  tab = open_bowl()
+  path = numbers(tab, ".arc", "d").chunks(2).list().map(xy => Point { x: xy[0], y: xy[1] })
+  center = drawn_at(tab, "#point-2") + Point { y: 50.0 * scale(tab) }
+  expect path.size > 20
+    and path.all(at => (at.distance_to(center) / scale(tab)).is_near(50.0, 0.01))
+  expect path[0].distance_to(drawn_at(tab, "#point-1")) < 0.02
+  expect path[path.size - 1].distance_to(drawn_at(tab, "#point-3")) < 0.02
+}

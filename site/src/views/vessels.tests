@@ -26,6 +26,7 @@ test "a fragment names the others in its vessel, and changing its ware takes it 
   tab = open_mixed_tray()
   expect tab.texts(css(".belonging"))
     == ["Vessel 2 It's grouped with H2, making 38.0% of a rim of 200.0 mm."]
+  expect tab.attribute(css(".belonging .faded"), "data-tip") == "H2"
   tab.type("Ware", "Gaki")
   tab.press("enter")
   expect tab.is_visible("Vessels 5")
