@@ -31,6 +31,11 @@ fn Group.of(piece: Piece) -> Group {
 }
 
 pub fn Group.admits(self, piece: Piece) -> Bool {
+  // A piece is only turned away for its ware, or because there's no rim that they'd all lie on.
+  claim every diameter: Diameter {
+    if @ware == piece.ware and could_lie_on(@pieces + [piece], diameter) { result }
+  }
+
   high = min(@band.high, piece.band.high)
   @ware == piece.ware
     and max(@band.low, piece.band.low) <= high
