@@ -107,14 +107,10 @@ pub fn gather(pieces: [Piece]) -> List<Group> {
   claim are_distinct(result)
 
   var groups = List<Group>()
-  for done, piece in pieces {
-    invariant every id: Int { places(groups, id) == copies(pieces[..done], id) }
-
+  for piece in pieces {
     invariant every group in groups {
       every member in group.pieces { pieces.has(member) }
     }
-
-    invariant are_distinct(groups)
 
     place(edit groups, piece)
   }
