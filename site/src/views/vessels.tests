@@ -1,5 +1,7 @@
-import test_tabs { css, open_tab }
-import ../helpers { open_mixed_tray, open_tray, rim }
+import test_tabs { BrowserTab, css, open_tab }
+import ../helpers { bowl, open_mixed_tray, open_tray, rim, spots }
+import ../rules/fragment { Name, Spot }
+import ../rules/lengths { Percent }
 
 with test_tabs
 
@@ -63,4 +65,55 @@ test "an empty tray has nothing to count" {
   tab.click("Vessels 0")
   expect tab.is_visible("No vessels to count yet")
   expect tab.texts(css(".summary dd")) == ["0", "0", "0.00"]
+}
+
+fn shown_eve(tab: BrowserTab) -> Text { tab.texts(css(".summary dd"))[2] }
+
+// A is 50.0% of a rim of 200 mm. Each B is 7.9% of one that's about half as wide, but its band lets
+// it go with A.
+fn open_half_and_chips(chips: Int) -> BrowserTab {
+  half: (Name, Name, List<Spot>) = ("A", "Sue", spots([(-100.0, 0.0), (0.0, 100.0), (100.0, 0.0)]))
+  chip = spots([(-12.0, 0.0), (0.0, 1.5), (12.0, 0.0)])
+  open_tray([half] + List.filled_by(chips, at => ("B{at + 1}", "Sue", chip)))
+}
+
+test "the EVE takes each fragment at its recorded diameter, whichever vessel it's in" {
+  tab = open_half_and_chips(5)
+  tab.click("Vessels 1")
+  expect tab.texts(css(".shelf li")) == ["1. Sue 199.0 mm · 69.6%"]
+  expect shown_eve(tab) == "0.90"
+
+  tab.click("Measure")
+  tab.type("Ware", "Haji")
+  tab.press("enter")
+  tab.click("Vessels 2")
+  expect shown_eve(tab) == "0.90"
+}
+
+test "the EVE can be above the count" {
+  tab = open_half_and_chips(10)
+  tab.click("Vessels 1")
+  expect shown_eve(tab) == "1.29"
+}
+
+// C is 20.5%, and then 19.8%.
+test "the EVE rounds a half up, leaves out what's undetermined, and follows an arc that's moved" {
+  tab = open_tray([("C", "Sue", bowl), ("S", "Sue", spots([(0.0, 0.0), (10.0, 0.0), (20.0, 0.0)]))])
+  tab.click("Vessels 1")
+  expect tab.texts(css(".summary dd")) == ["1", "1", "0.21"]
+
+  tab.click("Measure")
+  for _ in 0..4 { tab.press_in("Middle handle", "down") }
+  expect tab.texts(css(".recorded")) == ["103.4 mm"] and tab.is_visible("19.8%")
+  tab.click("Vessels 1")
+  expect shown_eve(tab) == "0.20"
+}
+
+test "the example's EVE is what its register's shares add up to" {
+  tab = open_tab("/")
+  tab.click("Register")
+  shares = tab.texts(css("tbody td:nth-child(8)")).filter_map(cell => Percent.read(cell))
+  expect shares.size == 16 and shares.sum(share => share.units) == 3203
+  tab.click("Vessels 6")
+  expect shown_eve(tab) == "3.20"
 }
