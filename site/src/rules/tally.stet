@@ -1,9 +1,11 @@
 // The census, sorted by ware.
 import math { pi }
 import ./census { Census }
-import ./fragment { name_key }
+import ./fragment { Fragment, name_key }
 import ./grouping { Group }
 import ./lengths { to_float }
+import ./register
+import ./tray { Tray }
 
 // Vessels are numbered from 1, in the order of the census's groups.
 pub data Vessel { key number: Int, group: Group }
@@ -32,8 +34,26 @@ pub fn tallies(census: Census) -> List<Tally> {
     .sorted_by(tally => tally.vessels.first()?.number else all.size + 1)
 }
 
+pub type Rims = Decimal(2)
+
 // How many whole rims the shares add up to. Archaeologists call this the rim EVE, for "estimated
 // vessel equivalents".
-pub fn whole_rims(vessels: [Vessel]) -> F64 {
-  vessels.sum(vessel => to_float(vessel.group.length) / (pi * to_float(vessel.group.diameter())))
+pub fn whole_rims(census: Census) -> Rims {
+  // It's the total of the register's shares, to the nearest 1%, and a half rounds up.
+  spec listed_tenths = register.rows(census).sum(row => row.share?.units else 0)
+  claim result.units * 10 - 5 <= listed_tenths < result.units * 10 + 5
+
+  total = census.groups.sum(group => to_float(group.length) / (pi * to_float(group.diameter())))
+  Rims.read(total.to_fixed(2)) else panic("this has two decimals")
+}
+
+// Changing wares may regroup the fragments, but it never changes the EVE.
+pub proof fn wares_leave_the_eve_alone(before: Tray, after: Tray) {
+  require whole_rims(Census.of(before)) returns _ and whole_rims(Census.of(after)) returns _
+  require before.error == after.error and before.fragments.size == after.fragments.size
+  require every at, fragment in before.fragments {
+    after.fragments[at] == Fragment { ..fragment, ware: after.fragments[at].ware }
+  }
+
+  claim whole_rims(Census.of(before)) == whole_rims(Census.of(after))
 }

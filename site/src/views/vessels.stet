@@ -54,7 +54,7 @@ view Summary() {
       <div><dt>"Undetermined"</dt><dd>"{desk.census.entries.size - @measured}"</dd></div>
       <div data-tip="The surviving shares added up, or estimated vessel equivalents">
         <dt>"Whole rims (EVE)"</dt>
-        <dd>{whole_rims(tally.vessels(desk.census)).to_fixed(2)}</dd>
+        <dd>"{whole_rims(desk.census)}"</dd>
       </div>
     </dl>
   </header>
