@@ -13,6 +13,11 @@ pub fn Census.of(tray: Tray) -> Census {
     entry.fragment == tray.fragments[at] and entry.error == tray.error
   }
 
+  // What's found for a fragment doesn't depend on the others.
+  claim every at, entry in result.entries {
+    identical(entry, Entry(tray.fragments[at], tray.error))
+  }
+
   // Each measurable fragment is in exactly one group, and an undetermined one is in none.
   claim every entry in result.entries {
     places(result.groups, entry.fragment.id) == if entry.finding is :measured(_) { 1 } else { 0 }

@@ -2,7 +2,7 @@
 import ../geometry/fitting
 import ./fragment { Fragment, name_key }
 import ./grouping { Piece }
-import ./lengths { Diameter }
+import ./lengths { Diameter, Percent }
 import ./measuring { Finding, Measurement, Tolerance, in_mm, measure, rounded }
 
 pub type Entry {
@@ -34,6 +34,26 @@ pub fn Entry.new(fragment: Fragment, error: Tolerance) -> Entry {
   }
 
   Entry { fragment, error, finding, piece }
+}
+
+// How much of a rim of its recorded diameter the fragment is. An undetermined one has no share.
+pub fn Entry.share(self) -> Percent? {
+  claim (result is none) == (@finding is :undetermined(_))
+
+  piece = try @piece
+  lengths.share(piece.length, piece.reading)
+}
+
+pub proof fn ware_leaves_the_share_alone(before: Fragment, after: Fragment, error: Tolerance) {
+  require after == Fragment { ..before, ware: after.ware }
+  require Entry(before, error) returns _ and Entry(after, error) returns _
+
+  claim Entry(before, error).share() == Entry(after, error).share()
+
+  prove identical(before.points(), after.points())
+  prove identical(before.own_arc(), after.own_arc())
+  prove identical(Entry(before, error).finding, Entry(after, error).finding)
+  prove Entry(before, error).piece?.reading == Entry(after, error).piece?.reading
 }
 
 // The diameter to record. It's that of the arc that was set by hand if that fits, and otherwise the

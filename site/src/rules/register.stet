@@ -3,7 +3,7 @@ import csv
 import fields
 import ./census { Census }
 import ./entry { Entry }
-import ./lengths { Mm, Percent, share }
+import ./lengths { Mm, Percent }
 import ./measuring { Reason }
 
 pub data Row {
@@ -46,7 +46,7 @@ fn row_of(entry: Entry, census: Census) -> Row {
     high: piece.band.high,
     recorded: piece.reading,
     length: piece.length,
-    share: share(piece.length, piece.reading),
+    share: entry.share(),
     vessel: census.group_of(piece.id).map(at => at + 1),
   }
 }

@@ -1,9 +1,8 @@
 // The census, sorted by ware.
-import math { pi }
 import ./census { Census }
+import ./entry
 import ./fragment { Fragment, name_key }
 import ./grouping { Group }
-import ./lengths { to_float }
 import ./register
 import ./tray { Tray }
 
@@ -36,15 +35,15 @@ pub fn tallies(census: Census) -> List<Tally> {
 
 pub type Rims = Decimal(2)
 
-// How many whole rims the shares add up to. Archaeologists call this the rim EVE, for "estimated
-// vessel equivalents".
+// How many whole rims the fragments' shares add up to. Archaeologists call this the rim EVE, for
+// "estimated vessel equivalents".
 pub fn whole_rims(census: Census) -> Rims {
   // It's the total of the register's shares, to the nearest 1%, and a half rounds up.
   spec listed_tenths = register.rows(census).sum(row => row.share?.units else 0)
   claim result.units * 10 - 5 <= listed_tenths < result.units * 10 + 5
 
-  total = census.groups.sum(group => to_float(group.length) / (pi * to_float(group.diameter())))
-  Rims.read(total.to_fixed(2)) else panic("this has two decimals")
+  tenths = census.entries.sum(found => found.share()?.units else 0)
+  Rims.units((tenths + 5) / 10)
 }
 
 // Changing wares may regroup the fragments, but it never changes the EVE.
@@ -56,4 +55,14 @@ pub proof fn wares_leave_the_eve_alone(before: Tray, after: Tray) {
   }
 
   claim whole_rims(Census.of(before)) == whole_rims(Census.of(after))
+
+  (first, second) = (Census.of(before).entries, Census.of(after).entries)
+  prove every at, fragment in before.fragments { first[at].share() == second[at].share() } by {
+    entry.ware_leaves_the_share_alone(fragment, after.fragments[at], before.error)
+  }
+
+  prove first.map(found => found.share()?.units else 0)
+    == second.map(found => found.share()?.units else 0)
+  prove first.sum(found => found.share()?.units else 0)
+    == second.sum(found => found.share()?.units else 0)
 }

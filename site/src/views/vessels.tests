@@ -5,12 +5,13 @@ import ../rules/lengths { Percent }
 
 with test_tabs
 
-// Each share is its fragments' degrees over 360, and they come to 647 degrees.
+// Each share is its fragments' degrees over 360, rounded down. The EVE is from the fragments' own:
+// 25.2 + 55.5 + 12.7 + 33.3 + 52.7 = 179.4%.
 test "the count, the shares and the diameters are the ones that the tray was made from" {
   tab = open_mixed_tray()
   tab.click("Vessels 4")
   expect tab.texts(css(".summary h2")) == ["At least 4 vessels"]
-  expect tab.texts(css(".summary dd")) == ["5", "1", "1.80"]
+  expect tab.texts(css(".summary dd")) == ["5", "1", "1.79"]
   expect tab.texts(css(".shelf li")) == [
     "1. Haji 100.0 mm · 33.3%",
     "2. Haji 200.0 mm · 38.0%",
