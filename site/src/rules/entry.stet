@@ -49,11 +49,6 @@ pub proof fn ware_leaves_the_share_alone(before: Fragment, after: Fragment, erro
   require Entry(before, error) returns _ and Entry(after, error) returns _
 
   claim Entry(before, error).share() == Entry(after, error).share()
-
-  prove identical(before.points(), after.points())
-  prove identical(before.own_arc(), after.own_arc())
-  prove identical(Entry(before, error).finding, Entry(after, error).finding)
-  prove Entry(before, error).piece?.reading == Entry(after, error).piece?.reading
 }
 
 // The diameter to record. It's that of the arc that was set by hand if that fits, and otherwise the

@@ -1,6 +1,6 @@
 // The census, sorted by ware.
 import ./census { Census }
-import ./entry
+import ./entry { Entry, ware_leaves_the_share_alone }
 import ./fragment { Fragment, name_key }
 import ./grouping { Group }
 import ./register
@@ -42,9 +42,10 @@ pub fn whole_rims(census: Census) -> Rims {
   spec listed_tenths = register.rows(census).sum(row => row.share?.units else 0)
   claim result.units * 10 - 5 <= listed_tenths < result.units * 10 + 5
 
-  tenths = census.entries.sum(found => found.share()?.units else 0)
-  Rims.units((tenths + 5) / 10)
+  Rims.units((census.entries.sum(share_in_tenths) + 5) / 10)
 }
+
+fn share_in_tenths(entry: Entry) -> Int { entry.share()?.units else 0 }
 
 // Changing wares may regroup the fragments, but it never changes the EVE.
 pub proof fn wares_leave_the_eve_alone(before: Tray, after: Tray) {
@@ -58,11 +59,9 @@ pub proof fn wares_leave_the_eve_alone(before: Tray, after: Tray) {
 
   (first, second) = (Census.of(before).entries, Census.of(after).entries)
   prove every at, fragment in before.fragments { first[at].share() == second[at].share() } by {
-    entry.ware_leaves_the_share_alone(fragment, after.fragments[at], before.error)
+    ware_leaves_the_share_alone(fragment, after.fragments[at], before.error)
   }
 
-  prove first.map(found => found.share()?.units else 0)
-    == second.map(found => found.share()?.units else 0)
-  prove first.sum(found => found.share()?.units else 0)
-    == second.sum(found => found.share()?.units else 0)
+  prove first.map(share_in_tenths) == second.map(share_in_tenths)
+  prove first.sum(share_in_tenths) == second.sum(share_in_tenths)
 }
