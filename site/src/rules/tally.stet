@@ -47,6 +47,11 @@ pub fn whole_rims(census: Census) -> Rims {
 
 fn share_in_tenths(entry: Entry) -> Int { entry.share()?.units else 0 }
 
+// This goes by the EVE as it's rounded, and by the lower end of a count that's a range.
+pub fn is_eve_above_count(census: Census) -> Bool {
+  whole_rims(census).units > census.floor() * 100
+}
+
 // Changing wares may regroup the fragments, but it never changes the EVE.
 pub proof fn wares_leave_the_eve_alone(before: Tray, after: Tray) {
   require whole_rims(Census.of(before)) returns _ and whole_rims(Census.of(after)) returns _

@@ -1,6 +1,6 @@
 // The count of vessels, and a picture of each.
 import ../rules/lengths { to_float }
-import ../rules/tally { Tally, Vessel, tallies, whole_rims }
+import ../rules/tally { Tally, Vessel, is_eve_above_count, tallies, whole_rims }
 import ../state/desk
 import ../state/screen
 import ./band_chart { Axis, BandChart, Legend }
@@ -47,12 +47,20 @@ view Summary() {
             "and none can have under {desk.census.floor()}."
           </p>
         }
+        if is_eve_above_count(desk.census) {
+          <p class="above-count">
+            "The EVE is above the count"
+            if desk.census.floor() < @found { "'s lower end" }
+            " because the count lets a fragment take any diameter in its band, and the EVE takes its "
+            "recorded one."
+          </p>
+        }
       }
     </div>
     <dl>
       <div><dt>"Measured"</dt><dd>"{@measured}"</dd></div>
       <div><dt>"Undetermined"</dt><dd>"{desk.census.entries.size - @measured}"</dd></div>
-      <div data-tip="The surviving shares added up, or estimated vessel equivalents">
+      <div data-tip="The Register's shares added up, or estimated vessel equivalents">
         <dt>"Whole rims (EVE)"</dt>
         <dd>"{whole_rims(desk.census)}"</dd>
       </div>

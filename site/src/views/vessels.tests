@@ -1,6 +1,6 @@
 import test_tabs { BrowserTab, css, open_tab }
 import ../helpers { bowl, open_mixed_tray, open_tray, rim, spots }
-import ../rules/fragment { Name, Spot }
+import ../rules/fragment { Spot }
 import ../rules/lengths { Percent }
 
 with test_tabs
@@ -65,36 +65,61 @@ test "an empty tray has nothing to count" {
   tab = open_tray([])
   tab.click("Vessels 0")
   expect tab.is_visible("No vessels to count yet")
-  expect tab.texts(css(".summary dd")) == ["0", "0", "0.00"]
+  expect tab.texts(css(".summary dd")) == ["0", "0", "0.00"] and eve_sentences(tab) == []
 }
 
 fn shown_eve(tab: BrowserTab) -> Text { tab.texts(css(".summary dd"))[2] }
 
-// A is 50.0% of a rim of 200 mm. Each B is 7.9% of one that's about half as wide, but its band lets
-// it go with A.
-fn open_half_and_chips(chips: Int) -> BrowserTab {
-  half: (Name, Name, List<Spot>) = ("A", "Sue", spots([(-100.0, 0.0), (0.0, 100.0), (100.0, 0.0)]))
+fn eve_sentences(tab: BrowserTab) -> List<Text> { tab.texts(css(".summary .above-count")) }
+
+// This is 50.0% of a rim of 200 mm.
+fn half() -> List<Spot> { spots([(-100.0, 0.0), (0.0, 100.0), (100.0, 0.0)]) }
+
+// Each chip is 7.9% of a rim of under 100 mm, but its band lets it go with fragments of 200 mm.
+fn open_with_chips(large: [List<Spot>], chips: Int) -> BrowserTab {
   chip = spots([(-12.0, 0.0), (0.0, 1.5), (12.0, 0.0)])
-  open_tray([half] + List.filled_by(chips, at => ("B{at + 1}", "Sue", chip)))
+  open_tray(List.filled_by(large.size + chips, at => ("F{at}", "Sue", large.get(at) else chip)))
 }
 
 test "the EVE takes each fragment at its recorded diameter, whichever vessel it's in" {
-  tab = open_half_and_chips(5)
+  tab = open_with_chips([half()], 5)
   tab.click("Vessels 1")
   expect tab.texts(css(".shelf li")) == ["1. Sue 199.0 mm · 69.6%"]
-  expect shown_eve(tab) == "0.90"
+  expect shown_eve(tab) == "0.90" and eve_sentences(tab) == []
 
   tab.click("Measure")
   tab.type("Ware", "Haji")
   tab.press("enter")
   tab.click("Vessels 2")
-  expect shown_eve(tab) == "0.90"
+  expect shown_eve(tab) == "0.90" and eve_sentences(tab) == []
 }
 
-test "the EVE can be above the count" {
-  tab = open_half_and_chips(10)
+test "an EVE that's above the count is explained" {
+  tab = open_with_chips([half()], 10)
   tab.click("Vessels 1")
   expect shown_eve(tab) == "1.29"
+  expect eve_sentences(tab) == [
+    "The EVE is above the count because the count lets a fragment take any diameter in its band,"
+      + " and the EVE takes its recorded one.",
+  ]
+}
+
+// The chips come to 79.0%, and the large fragment is 21.4% or 21.5%.
+test "it's the rounded EVE that has to be above the count" {
+  (degrees, eve, sentences) = each((77.2, "1.00", 0), (77.6, "1.01", 1))
+  tab = open_with_chips([rim(200.0, degrees)], 10)
+  tab.click("Vessels 1")
+  expect shown_eve(tab) == eve and eve_sentences(tab).size == sentences
+}
+
+// The large fragments are 36.1% each, and 1444.0% in all.
+test "where the count is a range, the EVE is compared with its lower end" {
+  (chips, eve, sentences) = each((7, "14.99", 0), (8, "15.07", 1))
+  tab = open_with_chips(List.filled(40, rim(200.0, 130.0)), chips)
+  tab.click("Vessels 15–20")
+  expect shown_eve(tab) == eve and eve_sentences(tab).size == sentences
+  expect eve_sentences(tab)
+    .all(text => text.starts_with("The EVE is above the count's lower end because"))
 }
 
 // C is 20.5%, and then 19.8%.
