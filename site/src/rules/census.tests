@@ -1,5 +1,5 @@
 import ../geometry/point { Point }
-import ./fragment { Coordinate, Fragment, Name, Spot }
+import ./fragment { Coordinate, Fragment, Handles, Name, Spot }
 import ./lengths { Band }
 import ./measuring { Tolerance }
 
@@ -53,6 +53,19 @@ test "an arc that fits gives the reading, one that doesn't is passed over, and n
   piece = Entry(fragment, 0.5).piece else panic("this can be measured")
   expect piece.band == Band { low: 91.9, high: 110.0 }
   expect lengths.to_float(piece.reading).is_near(expected, 0.11)
+}
+
+// This arc is within error, and 91.85 mm across. The band is rounded inward, and starts at 91.9.
+test "an arc at the very end of what fits is recorded inside the band" {
+  spots = [Spot { x: -30.0, y: 0.0 }, Spot { x: 0.0, y: 10.0 }, Spot { x: 30.0, y: 0.0 }]
+  handles = Handles {
+    start: Spot { x: -29.68, y: -0.38 },
+    middle: Spot { x: 0.0, y: 10.5 },
+    end: Spot { x: 29.68, y: -0.38 },
+  }
+
+  entry = Entry(Fragment { id: 1, label: "A", ware: "Haji", spots, handles }, 0.5)
+  expect entry.piece?.reading == 91.9 and entry.share() == 22.3
 }
 
 type Place = Int where -4 <= it <= 4

@@ -20,6 +20,9 @@ pub type Entry {
       and piece.length == found.length
   }
 
+  // The recorded diameter is one that the band allows.
+  claim if @piece is some(piece) { piece.band.low <= piece.reading <= piece.band.high }
+
 pub fn Entry.new(fragment: Fragment, error: Tolerance) -> Entry {
   claim result.fragment == fragment and result.error == error
 
@@ -39,8 +42,18 @@ pub fn Entry.new(fragment: Fragment, error: Tolerance) -> Entry {
 // How much of a rim of its recorded diameter the fragment is. An undetermined one has no share.
 pub fn Entry.share(self) -> Percent? {
   claim (result is none) == (@finding is :undetermined(_))
+  claim if @piece is some(piece) { result == lengths.share(piece.length, piece.reading) }
+
+  // So it's never outside the shares that the band's two ends give.
+  claim if @finding is :measured(found) and result is some(share) {
+    lengths.share(found.length, found.band.high)
+      <= share
+      <= lengths.share(found.length, found.band.low)
+  }
 
   piece = try @piece
+  proof lengths.a_wider_rim_gives_no_more(piece.length, piece.band.low, piece.reading)
+  proof lengths.a_wider_rim_gives_no_more(piece.length, piece.reading, piece.band.high)
   lengths.share(piece.length, piece.reading)
 }
 

@@ -49,6 +49,16 @@ pub fn share(length: Length, diameter: Diameter) -> Percent {
   Percent.units(min(1000, length.units * 1000 / circumference(diameter).units))
 }
 
+pub proof fn a_wider_rim_gives_no_more(length: Length, narrow: Diameter, wide: Diameter) {
+  require narrow <= wide
+
+  claim share(length, wide) <= share(length, narrow)
+
+  (less, more) = (circumference(narrow).units, circumference(wide).units)
+  prove less <= more
+  prove length.units * 1000 / more <= length.units * 1000 / less
+}
+
 pub fn to_float(length: Mm) -> F64 { F64(length.units) / 10.0 }
 
 expect circumference(100.0) == 314.1
