@@ -14,8 +14,16 @@ pub type Tray {
   claim every later in 0..@fragments.size {
     every earlier in 0..later { @fragments[earlier].id != @fragments[later].id }
   }
+  claim labels_differ(@fragments)
 
-pub Tray is Json
+// No two fragments have one label, whatever its case or width.
+pub spec fn labels_differ(fragments: [Fragment]) -> Bool {
+  every later in 0..fragments.size {
+    every earlier in 0..later {
+      name_key(fragments[earlier].label) != name_key(fragments[later].label)
+    }
+  }
+}
 
 pub type Refusal = tray_is_full | too_many_points | label_is_taken(Text)
 
@@ -77,4 +85,68 @@ pub fn Tray.next_label(self) -> Name {
     if @labeled(label) is none { return label }
     number += 1
   }
+}
+
+// A tray as it's written down. It may have been edited by hand, so two of its labels may clash.
+pub type SavedTray {
+  error: Tolerance = 0.5,
+  pub readonly fragments: List<Fragment> = [],
+  next_id: Int = 1,
+} where fragments.size <= most_fragments
+  claim every fragment in @fragments { fragment.id < @next_id }
+  claim every later in 0..@fragments.size {
+    every earlier in 0..later { @fragments[earlier].id != @fragments[later].id }
+  }
+
+pub SavedTray is Json
+
+pub Tray is StandIn {
+  fn stand_in(self) -> SavedTray {
+    SavedTray { error: @error, fragments: @fragments, next_id: @next_id }
+  }
+
+  fn from_stand_in(take saved: SavedTray) -> Tray? { saved.open() }
+}
+
+pub Tray is Json
+
+// Refusing a tray for its labels would lose the work in it, so a label that's taken gets a number.
+pub fn SavedTray.open(self) -> Tray {
+  claim result.error == @error and result.fragments.size == @fragments.size
+  claim every at, fragment in @fragments {
+    result.fragments[at] == Fragment { ..fragment, label: result.fragments[at].label }
+  }
+
+  claim if labels_differ(@fragments) { result.fragments == @fragments }
+
+  written = Set.of(@fragments.map(fragment => name_key(fragment.label)))
+  var fragments = List<Fragment>(), taken = Set<Text>()
+  for done, fragment in @fragments {
+    invariant fragments.size == done and labels_differ(fragments)
+    invariant every at, other in fragments {
+      other == Fragment { ..@fragments[at], label: other.label }
+    }
+
+    invariant every other in fragments { taken.has(name_key(other.label)) }
+    invariant every key in taken {
+      any other in fragments { name_key(other.label) == key }
+    }
+
+    invariant if labels_differ(@fragments) { fragments == @fragments[..done] }
+
+    var label = copy fragment.label, number = 1
+    while taken.has(name_key(label)) or (number > 1 and written.has(name_key(label))) {
+      invariant if not taken.has(name_key(fragment.label)) {
+        number == 1 and label == fragment.label
+      }
+
+      number += 1
+      label = "{fragment.label.first_bytes(100)} ({number})"
+    }
+
+    _ = taken.add(name_key(label))
+    fragments.push(Fragment { ..fragment, label })
+  }
+
+  Tray { error: @error, fragments, next_id: @next_id }
 }

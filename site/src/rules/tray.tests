@@ -44,3 +44,33 @@ test "a saved tray reads back, unless two of its fragments have one id" {
   expect json.try_decode<Tray>(saved) == tray
   expect json.try_decode<Tray>(saved.replace(`"id":2`, `"id":1`)) is none
 }
+
+fn saved_with(labels: [Text]) -> Text {
+  fragments = List.filled_by(
+    labels.size,
+    at => `{"id":` + "{at}" + `,"label":` + json.encode(labels[at]) + `,"ware":"Sue"}`,
+  )
+
+  `{"fragments":[` + fragments.join(",") + `],"next_id":500}`
+}
+
+fn labels_read(labels: [Text]) -> List<Text> {
+  json.decode<Tray>(saved_with(labels)).fragments.map(fragment => Text(fragment.label))
+}
+
+test "a saved label that's taken gets a number that no other fragment has" {
+  expect labels_read(["A", "a", "Ａ", "B"]) == ["A", "a (2)", "Ａ (3)", "B"]
+  expect labels_read(["A", "a", "A (2)"]) == ["A", "a (3)", "A (2)"]
+  long = "甕".repeat(40)
+  expect labels_read([long, long]) == [long, "甕".repeat(33) + " (2)"]
+}
+
+test "any saved label can be there twice" (label: Name) {
+  read = labels_read([label, label, label])
+  expect read[0] == label and Set.of(read.map(text => name_key(text))).size == 3
+}
+
+test "a tray is saved as it always has been" {
+  text = `{"error":0.25,"fragments":[{"id":4,"label":"A","ware":"Sue","spots":[{"x":1.25,"y":-3.00}]}],"next_id":7}`
+  expect json.encode(json.decode<Tray>(text)) == text
+}

@@ -7,7 +7,7 @@ import widgets/menus { Menu, MenuItem }
 import widgets/toasts
 import ../rules/example { example_tray }
 import ../rules/points_file
-import ../rules/tray { Tray }
+import ../rules/tray { SavedTray, Tray }
 import ../state/desk
 import ../state/lens
 
@@ -70,8 +70,18 @@ fn read_text(file: File) -> Text? {
 }
 
 fn open_saved(name: Str, text: Str) {
-  tray = json.decode_strict<Tray>(text) catch _ { return refuse(name, "It isn't a saved tray.") }
+  saved = json.decode_strict<SavedTray>(text) catch _ {
+    return refuse(name, "It isn't a saved tray.")
+  }
+
+  tray = saved.open()
   switch_to(tray, "Opened the tray in {name}.")
+  relabeled = tray.fragments.filter(fragment => not saved.fragments.has(fragment))
+  if not relabeled.is_empty() {
+    labels = relabeled.first_items(5).map(fragment => fragment.label).join(", ")
+    more = if relabeled.size > 5 { " and {relabeled.size - 5} more" } else { "" }
+    toasts.show("A label that was used twice has been numbered: {labels}{more}.", duration: 12s)
+  }
 }
 
 fn open_points(name: Str, text: Str) {

@@ -1,4 +1,4 @@
-import test_tabs { BrowserTab, css, open_tab }
+import test_tabs { BrowserTab, css, open_blank_tab, open_tab }
 import ../helpers { bowl, open_bowl, saved_tray }
 
 with test_tabs
@@ -25,6 +25,31 @@ test "a tray that's saved to a file comes back whole, with its arcs and its erro
   expect tab.is_visible("18 fragments")
   open_file(tab, "tray.json", tab.downloads()[0].body)
   expect saved_tray(tab) == before
+}
+
+const clashing =
+  `{"fragments":[{"id":1,"label":"A","ware":"Sue"},{"id":2,"label":"a","ware":"Sue"}],"next_id":3}`
+
+fn expect_both_can_be_worked_on(tab: BrowserTab) {
+  tab.click("Open a (2)")
+  tab.type("Ware", "Haji")
+  tab.press("enter")
+  names = saved_tray(tab).fragments.map(fragment => "{fragment.label} {fragment.ware}")
+  expect names == ["A Sue", "a (2) Haji"]
+}
+
+test "a file that has one label twice opens, and says which fragment was relabeled" {
+  tab = open_bowl()
+  open_file(tab, "tray.json", clashing)
+  expect tab.is_visible("A label that was used twice has been numbered: a (2).")
+  expect_both_can_be_worked_on(tab)
+}
+
+test "a tray that's already in the browser with one label twice isn't lost" {
+  tab = open_blank_tab()
+  tab.store(:local, "tray", clashing)
+  tab.visit("/")
+  expect_both_can_be_worked_on(tab)
 }
 
 test "a CSV is added to the tray, and opening it twice doesn't count it twice" {
