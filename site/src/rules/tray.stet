@@ -52,6 +52,16 @@ pub fn Tray.labeled(self, label: Str) -> read Fragment? {
 
 // Returns the new fragment's id.
 pub fn Tray.add(edit self, label: Name, ware: Name, spots: [Spot] = []) -> Int {
+  spec is_taken = any other in old @fragments { name_key(other.label) == name_key(label) }
+  spec has_room = (old @fragments).size < most_fragments and spots.size <= most_points
+  claim succeeds == (has_room and not is_taken)
+  claim if fails {
+    identical(self, old self)
+  } else {
+    @error == old @error
+      and @fragments == old @fragments + [Fragment { id: result, label, ware, spots }]
+  }
+
   if @fragments.size == most_fragments { fail Refusal.tray_is_full }
   if spots.size > most_points { fail Refusal.too_many_points }
   if @labeled(label) is not none { fail Refusal.label_is_taken(label) }
@@ -62,6 +72,16 @@ pub fn Tray.add(edit self, label: Name, ware: Name, spots: [Spot] = []) -> Int {
 
 // Puts a fragment in place of the one that has its id, if that's still here.
 pub fn Tray.update(edit self, fragment: Fragment) {
+  claim @error == old @error and @fragments.size == (old @fragments).size
+  claim every at, other in old @fragments {
+    @fragments[at] == if succeeds and other.id == fragment.id { fragment } else { other }
+  }
+
+  // Only a change of label can be refused, so a fragment's points can always be worked on.
+  claim every other in old @fragments {
+    if other.id == fragment.id and name_key(other.label) == name_key(fragment.label) { succeeds }
+  }
+
   at = @fragments.find_where(other => other.id == fragment.id) else return
   if @labeled(fragment.label) is some(other) and other.id != fragment.id {
     fail Refusal.label_is_taken(other.label)
@@ -71,11 +91,16 @@ pub fn Tray.update(edit self, fragment: Fragment) {
 }
 
 pub fn Tray.remove(edit self, id: Int) {
+  claim @error == old @error
+    and @fragments == (old @fragments).filter(fragment => fragment.id != id)
+
   _ = @fragments.remove(@fragments.find_where(fragment => fragment.id == id) else return)
 }
 
 // The label that follows the last one, as SK12-08 follows SK12-07.
 pub fn Tray.next_label(self) -> Name {
+  claim every fragment in @fragments { name_key(fragment.label) != name_key(result) }
+
   last = @fragments.last()?.label else "No. 0"
   stem_size = (last.bytes.find_last_where(byte => not byte.is_digit()) else -1) + 1
   (stem, digits) = (last.first_bytes(min(stem_size, 100)), last[stem_size..].first_bytes(9))
