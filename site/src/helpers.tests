@@ -2,6 +2,7 @@
 import json
 import test_tabs { BrowserTab, css, open_blank_tab }
 import ./geometry/point { Point }
+import ./geometry/samples { Degrees, Diameter }
 import ./rules/fragment { Name, Spot }
 import ./rules/tray { Tray }
 
@@ -64,4 +65,17 @@ pub fn open_mixed_tray() -> BrowserTab {
     ("S2", "Sue", rim(200.0, 190.0)),
     ("Y1", "Yayoi", rim(200.0, 5.0)),
   ])
+}
+
+// There are only two wares, so that fragments often fall into one vessel.
+pub data Find { diameter: Diameter, degrees: Degrees, is_sue: Bool }
+
+pub fn tray_of(finds: [Find]) -> Tray {
+  var tray = Tray()
+  for find in finds.first_items(12) {
+    spots = rim(F64(find.diameter), F64(find.degrees))
+    _ = tray.add(tray.next_label(), if find.is_sue { "Sue" } else { "Haji" }, spots: spots)
+  }
+
+  tray
 }

@@ -5,7 +5,26 @@ import ./search
 import ./tray { Tray }
 
 // `floors` is the search's, and has the fewest vessels that each ware could come from.
-pub data Census { entries: List<Entry>, groups: List<Group>, floors: Map<Text, Int> }
+pub type Census {
+  pub readonly entries: List<Entry>,
+  pub readonly groups: List<Group>,
+  floors: Map<Text, Int>,
+}
+  claim @entries.all_distinct(entry => entry.fragment.id)
+
+  // Each measurable fragment is in exactly one group, and an undetermined one is in none.
+  claim every entry in @entries {
+    places(@groups, entry.fragment.id) == if entry.finding is :measured(_) { 1 } else { 0 }
+  }
+
+  // The groups have nothing but those fragments, with the wares, bands and lengths that were found.
+  claim every group in @groups {
+    every piece in group.pieces {
+      any entry in @entries { entry.piece == piece }
+    }
+  }
+
+  claim are_distinct(@groups)
 
 pub fn Census.of(tray: Tray) -> Census {
   claim result.entries.size == tray.fragments.size
@@ -17,20 +36,6 @@ pub fn Census.of(tray: Tray) -> Census {
   claim every at, entry in result.entries {
     identical(entry, Entry(tray.fragments[at], tray.error))
   }
-
-  // Each measurable fragment is in exactly one group, and an undetermined one is in none.
-  claim every entry in result.entries {
-    places(result.groups, entry.fragment.id) == if entry.finding is :measured(_) { 1 } else { 0 }
-  }
-
-  // The groups have nothing but those fragments, with the wares, bands and lengths that were found.
-  claim every group in result.groups {
-    every piece in group.pieces {
-      any entry in result.entries { entry.piece == piece }
-    }
-  }
-
-  claim are_distinct(result.groups)
 
   entries = tray.fragments.map(fragment => Entry(fragment, tray.error))
   pieces = pieces_of(entries)
@@ -74,6 +79,26 @@ pub fn Census.entry(self, id: Int) -> read Entry? {
 
 // The position in `groups` of the one that has this fragment.
 pub fn Census.group_of(self, id: Int) -> Int? {
+  claim if result is some(at) {
+    0 <= at < @groups.size and copies(@groups[at].pieces, id) > 0
+  }
+
+  claim every at, group in @groups {
+    if copies(group.pieces, id) > 0 { result == at }
+  }
+
+  claim every entry in @entries {
+    if entry.fragment.id == id { (result is none) == (entry.finding is :undetermined(_)) }
+  }
+
+  prove places(@groups, id) <= 1 by {
+    if @groups.first_where(group => copies(group.pieces, id) > 0) is some(group) {
+      prove any piece in group.pieces { piece.id == id }
+      prove any entry in @entries { entry.fragment.id == id }
+    }
+  }
+
+  proof grouping.one_place_is_one_group(@groups, id)
   @groups.find_where(group => group.pieces.any(piece => piece.id == id))
 }
 

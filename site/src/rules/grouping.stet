@@ -89,6 +89,18 @@ pub spec fn places(groups: [Group], id: Int) -> Int {
   groups.sum(group => copies(group.pieces, id))
 }
 
+pub proof fn one_place_is_one_group(groups: [Group], id: Int) {
+  require places(groups, id) <= 1
+
+  claim every later in 0..groups.size {
+    every earlier in 0..later {
+      copies(groups[earlier].pieces, id) == 0 or copies(groups[later].pieces, id) == 0
+    }
+  }
+
+  if groups.size > 0 { one_place_is_one_group(groups[..groups.size - 1], id) }
+}
+
 // No vessel is counted twice: each group has a piece that no earlier group could take.
 pub spec fn are_distinct(groups: [Group]) -> Bool {
   every later in 0..groups.size {
@@ -128,5 +140,36 @@ fn place(edit groups: List<Group>, piece: Piece) {
   match groups.find_last_where(group => group.admits(piece)) {
     some(at) => groups[at].add(piece)
     none => groups.push(Group.of(piece))
+  }
+}
+
+// If each item that weighs anything stands for a piece of its own, they weigh no more than the
+// pieces do.
+pub proof fn no_more_than_the_pieces<T: Exact>(
+  items: [T],
+  id_of: fn(T) -> Int,
+  weight: fn(T) -> Int,
+  pieces: [Piece],
+  piece_weight: fn(Piece) -> Int,
+) {
+  require items.all_distinct(id_of)
+  require every piece in pieces { piece_weight(piece) >= 0 }
+  require every item in items {
+    weight(item) <= 0 or any piece in pieces {
+      piece.id == id_of(item) and weight(item) <= piece_weight(piece)
+    }
+  }
+
+  decreases items.size
+
+  claim items.sum(weight) <= pieces.sum(piece_weight)
+
+  last = items.last() else return
+  rest = items[..items.size - 1]
+  match pieces.find_where(
+    piece => piece.id == id_of(last) and weight(last) <= piece_weight(piece)
+  ) {
+    some(at) => no_more_than_the_pieces(rest, id_of, weight, pieces.without(at), piece_weight)
+    none => no_more_than_the_pieces(rest, id_of, weight, pieces, piece_weight)
   }
 }

@@ -3,6 +3,8 @@ import csv
 import fields
 import ./census { Census }
 import ./entry { Entry }
+import ./fragment { name_key }
+import ./grouping { copies }
 import ./lengths { Mm, Percent }
 import ./measuring { Reason }
 
@@ -29,7 +31,81 @@ table reason_name(reason: Reason) -> Str {
   :ambiguous          => "too bunched"
 }
 
-pub fn rows(census: Census) -> List<Row> { census.entries.map(entry => row_of(entry, census)) }
+pub fn rows(census: Census) -> List<Row> {
+  claim result.size == census.entries.size
+  claim every at, entry in census.entries { reports(result[at], entry) }
+
+  // A row has a vessel's number exactly if that vessel has its fragment.
+  claim every row in result {
+    every at, group in census.groups {
+      (row.vessel == at + 1) == (copies(group.pieces, row.id) > 0)
+    }
+  }
+
+  claim every row in result {
+    if row.vessel is some(number) { 1 <= number <= census.groups.size }
+  }
+
+  census.entries.map(entry => row_of(entry, census))
+}
+
+// Going by the register alone, the rows that have one vessel's number could be one pot: they're of
+// one ware, allow its diameter, and come to no more than a full circle.
+pub proof fn a_vessels_rows_could_be_one_pot(census: Census, number: Int) {
+  require rows(census) returns _ and 1 <= number <= census.groups.size
+
+  spec group = census.groups[number - 1]
+  claim any row in rows(census) { row.vessel == number }
+  claim every row in rows(census) {
+    if row.vessel == number {
+      name_key(row.ware) == group.ware
+        and row.low is some(low)
+        and row.high is some(high)
+        and low <= group.diameter() <= high
+    }
+  }
+
+  claim rows(census).sum(row => length_in(row, number)) * 100_000
+    <= group.diameter().units * 314_159
+
+  listed = rows(census)
+  prove every at, row in listed {
+    if row.vessel == number {
+      census.entries[at].piece is some(piece) and group.pieces.has(piece)
+    }
+  }
+
+  grouping.no_more_than_the_pieces(
+    listed,
+    row => row.id,
+    row => length_in(row, number),
+    group.pieces,
+    piece => piece.length.units,
+  )
+}
+
+spec fn length_in(row: Row, number: Int) -> Int {
+  if row.vessel == number { row.length?.units else 0 } else { 0 }
+}
+
+// The row has this fragment's names, and what was found for it. An undetermined one has no figures.
+spec fn reports(row: Row, entry: Entry) -> Bool {
+  is_named =
+    (row.id, row.label, row.ware) == (entry.fragment.id, entry.fragment.label, entry.fragment.ware)
+  is_named and match entry.finding {
+    :measured(found) => row.finding == "Measured"
+      and row.low == found.band.low
+      and row.high == found.band.high
+      and row.length == found.length
+      and row.recorded == entry.piece?.reading
+      and row.recorded is some(recorded)
+      and found.band.low <= recorded <= found.band.high
+      and row.share == lengths.share(found.length, recorded)
+      and row.vessel is not none
+    :undetermined(_) => row.finding.starts_with("Undetermined")
+      and row == Row { id: row.id, label: row.label, ware: row.ware, finding: row.finding }
+  }
+}
 
 fn row_of(entry: Entry, census: Census) -> Row {
   fragment = entry.fragment

@@ -1,19 +1,5 @@
 import csv
-import ../geometry/samples { Degrees, Diameter }
-import ../helpers { rim }
-
-// There are only two wares, so that fragments often fall into one vessel.
-data Find { diameter: Diameter, degrees: Degrees, is_sue: Bool }
-
-fn tray_of(finds: [Find]) -> Tray {
-  var tray = Tray()
-  for find in finds.first_items(12) {
-    spots = rim(F64(find.diameter), F64(find.degrees))
-    _ = tray.add(tray.next_label(), if find.is_sue { "Sue" } else { "Haji" }, spots: spots)
-  }
-
-  tray
-}
+import ../helpers { Find, tray_of }
 
 test "the EVE is the downloaded register's column of shares, added up" (finds: List<Find>) {
   census = Census.of(tray_of(finds))

@@ -1,6 +1,6 @@
 import csv
 import test_tabs { BrowserTab, css }
-import ../helpers { bowl, open_tray }
+import ../helpers { bowl, open_mixed_tray, open_tray }
 
 with test_tabs
 
@@ -18,6 +18,17 @@ test "the register has each fragment's figures, and opens it" {
   expect rows[2] == "A3 Sue, gray Measured 91.9 110.0 100.0 64.4 20.5 2"
   tab.click("A3")
   expect tab.value("Label") == "A3"
+}
+
+// H3 is entered fourth, but its vessel is the first.
+test "the register's vessel numbers are the ones on the Vessels screen" {
+  tab = open_mixed_tray()
+  tab.click("Register")
+  expect tab.texts(css("tbody td:nth-child(1)")) == ["H1", "S1", "H2", "H3", "S2", "Y1"]
+  expect tab.texts(css("tbody td:nth-child(9)")) == ["2", "3", "2", "1", "4", ""]
+  tab.click("Vessels 4")
+  expect tab.texts(css(".vessel strong, .vessel button"))
+    == ["Vessel 1", "H3", "Vessel 2", "H1", "H2", "Vessel 3", "S1", "Vessel 4", "S2"]
 }
 
 test "the download has the same figures, and no formula that a spreadsheet would run" {
