@@ -103,5 +103,7 @@ pub fn Census.group_of(self, id: Int) -> Int? {
 }
 
 pub fn Census.undetermined(self) -> List<Entry> {
+  claim identical(result, @entries.filter(entry => places(@groups, entry.fragment.id) == 0))
+
   @entries.filter(entry => entry.finding is :undetermined(_))
 }

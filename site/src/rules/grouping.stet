@@ -173,3 +173,18 @@ pub proof fn no_more_than_the_pieces<T: Exact>(
     none => no_more_than_the_pieces(rest, id_of, weight, pieces, piece_weight)
   }
 }
+
+// Counting ware by ware counts nothing twice.
+pub proof fn counted_by_ware<T: Exact>(wares: [Text], items: [T], ware_of: fn(T) -> Text) {
+  require wares.all_distinct(ware => ware)
+
+  claim wares.sum(ware => items.count(item => ware_of(item) == ware))
+    == items.count(item => wares.has(ware_of(item)))
+
+  last = wares.last() else return
+  rest = wares[..wares.size - 1]
+  counted_by_ware(rest, items, ware_of)
+  prove every item in items {
+    Int(wares.has(ware_of(item))) == Int(rest.has(ware_of(item))) + Int(ware_of(item) == last)
+  }
+}

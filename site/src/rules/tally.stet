@@ -2,7 +2,7 @@
 import ./census { Census }
 import ./entry { Entry, ware_leaves_the_share_alone }
 import ./fragment { Fragment, name_key }
-import ./grouping { Group }
+import ./grouping { Group, copies }
 import ./register
 import ./tray { Tray }
 
@@ -13,24 +13,81 @@ pub data Vessel { key number: Int, group: Group }
 pub data Tally { key name: Text, vessels: List<Vessel> }
 
 pub fn vessels(census: Census) -> List<Vessel> {
+  claim result.size == census.groups.size
+  claim every at, vessel in result {
+    vessel.number == at + 1 and vessel.group == census.groups[at]
+  }
+
   List.filled_by(census.groups.size, at => Vessel { number: at + 1, group: census.groups[at] })
 }
 
 pub fn vessel_of(census: Census, id: Int) -> Vessel? {
+  claim if result is some(vessel) {
+    vessels(census).has(vessel) and copies(vessel.group.pieces, id) > 0
+  }
+
+  claim every entry in census.entries {
+    if entry.fragment.id == id { (result is none) == (entry.finding is :undetermined(_)) }
+  }
+
   at = try census.group_of(id)
   Vessel { number: at + 1, group: census.groups[at] }
 }
 
 // The wares are in the order of their vessels, and those that have none come last.
 pub fn tallies(census: Census) -> List<Tally> {
+  // Each ware in the tray is listed once, and no other is.
+  claim result.all_distinct(tally => name_key(tally.name))
+  claim every entry in census.entries {
+    any tally in result { name_key(tally.name) == name_key(entry.fragment.ware) }
+  }
+
+  claim every tally in result {
+    any entry in census.entries { entry.fragment.ware == tally.name }
+  }
+
+  // Under it are all the vessels of that ware, in order, and no others.
+  claim every tally in result {
+    tally.vessels == vessels(census).filter(vessel => vessel.group.ware == name_key(tally.name))
+  }
+
+  // So the wares' counts add up to the whole count.
+  claim result.sum(tally => tally.vessels.size) == census.groups.size
+
   all = vessels(census)
   wares = census.entries.map(entry => entry.fragment.ware).group_by(ware => name_key(ware))
-  wares
-    .map((key, names) => Tally {
-      name: names[0],
-      vessels: all.filter(vessel => vessel.group.ware == key),
-    })
-    .sorted_by(tally => tally.vessels.first()?.number else all.size + 1)
+  listed = wares.map((key, names) => Tally {
+    name: names[0],
+    vessels: all.filter(vessel => vessel.group.ware == key),
+  })
+
+  prove every key, names in wares {
+    name_key(names[0]) == key and any entry in census.entries { entry.fragment.ware == names[0] }
+  }
+
+  prove every group in census.groups { wares.has(group.ware) } by {
+    prove any entry in census.entries { entry.piece == group.pieces[0] }
+  }
+
+  proof none_is_lost(listed, wares.entry_list().map(ware => ware.key), all)
+  listed.sorted_by(tally => tally.vessels.first()?.number else all.size + 1)
+}
+
+proof fn none_is_lost(listed: [Tally], wares: [Text], all: [Vessel]) {
+  require listed.size == wares.size and wares.all_distinct(ware => ware)
+  require every vessel in all { wares.has(vessel.group.ware) }
+  require every at, tally in listed {
+    tally.vessels.size == all.count(vessel => vessel.group.ware == wares[at])
+  }
+
+  claim listed.sum(tally => tally.vessels.size) == all.size
+
+  grouping.counted_by_ware(wares, all, vessel => vessel.group.ware)
+  prove listed.map(tally => tally.vessels.size)
+    == wares.map(ware => all.count(vessel => vessel.group.ware == ware))
+  prove listed.sum(tally => tally.vessels.size)
+    == wares.sum(ware => all.count(vessel => vessel.group.ware == ware))
+  count_same(all, vessel => wares.has(vessel.group.ware), _ => true)
 }
 
 pub type Rims = Decimal(2)

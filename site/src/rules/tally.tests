@@ -1,5 +1,5 @@
 import csv
-import ../helpers { Find, tray_of }
+import ../helpers { Find, rim, tray_of }
 
 test "the EVE is the downloaded register's column of shares, added up" (finds: List<Find>) {
   census = Census.of(tray_of(finds))
@@ -19,4 +19,21 @@ test "giving any fragment another ware leaves the EVE as it was" (finds: List<Fi
     tray.update(Fragment { ..fragment, ware: "Ware of {fragment.id}" })
     expect whole_rims(Census.of(tray)) == before
   }
+}
+
+test "wares are listed in their vessels' order, as first spelled, and one with no vessel comes last" {
+  var tray = Tray()
+  for (ware, diameter, degrees) in [
+    ("Yayoi", 200.0, 5.0),
+    ("SUE", 200.0, 5.0),
+    ("Haji", 200.0, 90.0),
+    ("Sue", 200.0, 90.0),
+    ("ｈａｊｉ", 100.0, 90.0),
+  ] {
+    _ = tray.add(tray.next_label(), ware, spots: rim(diameter, degrees))
+  }
+
+  listed = tallies(Census.of(tray))
+  expect listed.map(tally => tally.name) == ["Haji", "SUE", "Yayoi"]
+  expect listed.map(tally => tally.vessels.map(vessel => vessel.number)) == [[1, 2], [3], []]
 }
