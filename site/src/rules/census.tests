@@ -1,3 +1,4 @@
+import random
 import ../geometry/point { Point }
 import ./fragment { Coordinate, Fragment, Handles, Name, Spot }
 import ./lengths { Band }
@@ -66,6 +67,35 @@ test "an arc at the very end of what fits is recorded inside the band" {
 
   entry = Entry(Fragment { id: 1, label: "A", ware: "Haji", spots, handles }, 0.5)
   expect entry.piece?.reading == 91.9 and entry.share() == 22.3
+}
+
+// Fragments of 25 to 200 degrees, from pots of like sizes. Each pot gives as many as come to 355.
+fn dig(seed: u64, fragments: Int) -> (Census, Int) {
+  var chance = random.new(seed), sherds = List<(Name, F64, F64)>()
+  var pots = 0, diameter = 0.0, degrees_left = 0.0
+  while sherds.size < fragments {
+    if degrees_left < 25.0 {
+      (pots, diameter, degrees_left) = (pots + 1, 190.0 + chance.float() * 6.0, 355.0)
+    }
+
+    degrees = min(degrees_left, 25.0 + chance.float() * 175.0)
+    sherds.push((if pots % 4 == 0 { "Sue" } else { "Haji" }, diameter, degrees))
+    degrees_left -= degrees
+  }
+
+  chance.shuffle(edit sherds)
+  (census_of(sherds), pots)
+}
+
+test "from points to count, the lower end isn't above the pots that there really were" {
+  digs = List.filled_by(12, seed => dig(u64(seed), if seed % 2 == 0 { 39 } else { 70 }))
+  for (census, pots) in digs {
+    expect census.undetermined().is_empty()
+    expect pots - 1 <= census.floor() <= min(pots, census.groups.size)
+  }
+
+  // Both kinds of answer are among these.
+  expect 0 < digs.count(((census, _)) => census.floor() < census.groups.size) < digs.size
 }
 
 type Place = Int where -4 <= it <= 4
