@@ -49,6 +49,7 @@ fn pieces_of(entries: [Entry]) -> List<Piece> {
     every earlier in 0..later { entries[earlier].fragment.id != entries[later].fragment.id }
   }
 
+  claim result.all_distinct(piece => piece.id)
   claim every entry in entries {
     copies(result, entry.fragment.id) == Int(entry.piece is not none)
   }

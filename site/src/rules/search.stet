@@ -1,7 +1,10 @@
 // Looks for the order in which `gather` makes the fewest groups. This only proposes, so a mistake
 // here could raise the count, but couldn't break a rule.
+import ./fewest { Pot, is_grouping, takes_at_least }
 import ./grouping { Piece }
 import ./lengths { Mm, circumference }
+
+part floor_proof
 
 // The fewest groups is as hard to find as the best packing of bins, so the search has to stop.
 const most_steps = 20_000
@@ -11,6 +14,8 @@ const most_steps = 20_000
 pub data Proposal { ranks: Map<Int, Int> = Map(), floors: Map<Text, Int> = Map() }
 
 pub fn propose(pieces: [Piece], steps: Int = most_steps) -> Proposal {
+  proved require pieces.all_distinct(piece => piece.id)
+
   var proposal = Proposal {}
   for ware, alike in pieces.group_by(piece => piece.ware) {
     var search = Search(alike, steps)
@@ -41,6 +46,8 @@ type Search {
 }
 
 fn Search.new(alike: [Piece], steps: Int) -> Search {
+  proved require alike.all_distinct(piece => piece.id)
+
   pieces = alike.sorted_by(piece => (piece.band.high, -piece.length))
   Search {
     floor: floor_of(pieces),
@@ -100,19 +107,41 @@ const whole_rim = 1_000_000
 // The pieces whose bands lie inside a stretch of diameters need as many rims as their shares add
 // up to, and stretches that don't overlap can't share a rim. This finds the best such stretches.
 fn floor_of(pieces: [Piece]) -> Int {
+  proved require is_lined_up(pieces)
+  claim takes_at_least(pieces, result)
+
   // floors[n] is the floor for the first n pieces.
   var floors = List.filled(pieces.size + 1, 0)
   for start in 0..pieces.size {
+    invariant are_floors(floors, pieces)
+
     var shares = 0
     for at in start..pieces.size {
+      invariant are_floors(floors, pieces)
+      invariant shares == shares_above(pieces[start..at], top_of_first(pieces, start))
+
       piece = pieces[at]
       if start == 0 or piece.band.low > pieces[start - 1].band.high {
         shares += piece.length.units * whole_rim / circumference(piece.band.high).units
       }
 
+      prove shares == shares_above(pieces[start..at + 1], top_of_first(pieces, start))
+      proof a_stretch_adds_to_a_floor(pieces, start, at + 1, floors[start])
       floors[at + 1] = max(floors[at + 1], floors[start] + shares.ceil_div(whole_rim))
     }
   }
 
+  proof a_floor_of_some_is_one_of_all(
+    pieces,
+    top_of_first(pieces, pieces.size),
+    floors[pieces.size],
+  )
   floors[pieces.size]
+}
+
+// No piece is there twice, and their bands' tops go upward.
+spec fn is_lined_up(pieces: [Piece]) -> Bool {
+  pieces.all_distinct(piece => piece.id) and every later in 0..pieces.size {
+    every earlier in 0..later { pieces[earlier].band.high <= pieces[later].band.high }
+  }
 }
