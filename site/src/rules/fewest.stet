@@ -22,3 +22,43 @@ pub spec fn takes_at_least(pieces: [Piece], count: Int) -> Bool {
     if is_grouping(pots, pieces) { count <= pots.size }
   }
 }
+
+pub spec fn ware_takes_at_least(pieces: [Piece], ware: Text, count: Int) -> Bool {
+  opaque
+
+  every pots: List<Pot> {
+    if is_grouping(pots, pieces) { count <= pots.count(pot => pot.ware == ware) }
+  }
+}
+
+pub proof fn a_ware_has_its_own_pots(pieces: [Piece], ware: Text, alike: [Piece], count: Int) {
+  require every piece in alike { piece.ware == ware and pieces.has(piece) }
+  require takes_at_least(alike, count)
+
+  claim ware_takes_at_least(pieces, ware, count)
+
+  prove every pots: List<Pot> {
+    if is_grouping(pots, pieces) { count <= pots.count(pot => pot.ware == ware) }
+  } by {
+    own = pots.filter(pot => pot.ware == ware)
+    prove is_grouping(own, alike)
+    prove count <= own.size
+  }
+}
+
+pub proof fn wares_add_up(pieces: [Piece], counts: Map<Text, Int>) {
+  require every ware, count in counts { ware_takes_at_least(pieces, ware, count) }
+
+  claim takes_at_least(pieces, counts.values().sum())
+
+  listed = counts.entry_list()
+  prove every pots: List<Pot> {
+    if is_grouping(pots, pieces) { counts.values().sum() <= pots.size }
+  } by {
+    wares = listed.map(entry => entry.key)
+    grouping.counted_by_ware(wares, pots, pot => pot.ware)
+    sum_le(listed, entry => entry.value, entry => pots.count(pot => pot.ware == entry.key))
+    prove listed.sum(entry => pots.count(pot => pot.ware == entry.key))
+      == wares.sum(ware => pots.count(pot => pot.ware == ware))
+  }
+}

@@ -1,10 +1,11 @@
 // Looks for the order in which `gather` makes the fewest groups. This only proposes, so a mistake
 // here could raise the count, but couldn't break a rule.
-import ./fewest { Pot, is_grouping, takes_at_least }
+import ./fewest { Pot, is_grouping, takes_at_least, ware_takes_at_least }
 import ./grouping { Piece }
 import ./lengths { Mm, circumference }
 
 part floor_proof
+part seating_proof
 
 // The fewest groups is as hard to find as the best packing of bins, so the search has to stop.
 const most_steps = 20_000
@@ -15,15 +16,24 @@ pub data Proposal { ranks: Map<Int, Int> = Map(), floors: Map<Text, Int> = Map()
 
 pub fn propose(pieces: [Piece], steps: Int = most_steps) -> Proposal {
   proved require pieces.all_distinct(piece => piece.id)
+  claim takes_at_least(pieces, result.floors.values().sum())
 
   var proposal = Proposal {}
   for ware, alike in pieces.group_by(piece => piece.ware) {
+    invariant every done, floor in proposal.floors { ware_takes_at_least(pieces, done, floor) }
+
     var search = Search(alike, steps)
     search.seat_from(0)
     for id in search.order() { proposal.ranks[id] = proposal.ranks.size }
     proposal.floors[ware] = if search.steps_left > 0 { search.best_count } else { search.floor }
+    prove if search.steps_left > 0 { takes_at_least(search.pieces, search.best_count) } by {
+      the_best_seating_is_the_fewest(search)
+    }
+
+    proof fewest.a_ware_has_its_own_pots(pieces, ware, search.pieces, proposal.floors[ware])
   }
 
+  proof fewest.wares_add_up(pieces, proposal.floors)
   proposal
 }
 
@@ -44,9 +54,11 @@ type Search {
   best_seats: List<Int> = [],
   best_count: Int,
 }
+  claim is_lined_up(@pieces) and takes_at_least(@pieces, @floor)
 
 fn Search.new(alike: [Piece], steps: Int) -> Search {
   proved require alike.all_distinct(piece => piece.id)
+  claim is_permutation(result.pieces, alike) and result.rims.is_empty()
 
   pieces = alike.sorted_by(piece => (piece.band.high, -piece.length))
   Search {
@@ -60,6 +72,17 @@ fn Search.new(alike: [Piece], steps: Int) -> Search {
 
 // Tries every way to seat the pieces from `next` on that could beat the best so far.
 fn Search.seat_from(edit self, next: Size) {
+  proved require next <= @pieces.size
+  claim @pieces == old @pieces and @floor == old @floor and @rims == old @rims
+  claim @best_count <= old @best_count and (old @steps_left > 0 or @steps_left <= 0)
+
+  // If it didn't run out of steps, it has missed no seating that's better than its best.
+  claim every count: Int {
+    if @steps_left > 0 and count >= @floor and can_seat(@pieces, next, @rims, count) {
+      @best_count <= count
+    }
+  }
+
   if @rims.size >= @best_count or @best_count == @floor { return }
   if next == @pieces.size {
     (@best_rims, @best_seats, @best_count) = (@rims, @seats, @rims.size)
@@ -70,9 +93,23 @@ fn Search.seat_from(edit self, next: Size) {
   @steps_left -= 1
   piece = @pieces[next]
   for seat in 0..@rims.size {
+    invariant @pieces == old @pieces and @floor == old @floor and @rims == old @rims
+    invariant @best_count <= old @best_count and (old @steps_left > 0 or @steps_left <= 0)
+    invariant every count: Int {
+      if @steps_left > 0 and count >= @floor {
+        every tried in 0..seat {
+          if @rims[tried].takes(piece)
+              and can_seat(@pieces, next + 1, seated(@rims, tried, piece), count) {
+            @best_count <= count
+          }
+        }
+      }
+    }
+
     if not @rims[seat].takes(piece) { continue }
     @seats[next] = seat
     @rims[seat].room -= piece.length
+    prove @rims == seated(old @rims, seat, piece)
     @seat_from(next + 1)
     @rims[seat].room += piece.length
   }
@@ -80,6 +117,7 @@ fn Search.seat_from(edit self, next: Size) {
   @seats[next] = @rims.size
   room = circumference(piece.band.high) - piece.length
   @rims.push(Rim { opener: next, diameter: piece.band.high, room })
+  prove @rims == opened(old @rims, next, piece)
   @seat_from(next + 1)
   @rims.pop()
 }
