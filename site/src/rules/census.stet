@@ -1,5 +1,6 @@
 // Goes from a tray of points to a count of vessels.
 import ./entry { Entry }
+import ./fewest { takes_at_least }
 import ./grouping { Group, Piece, are_distinct, copies, gather, places }
 import ./search
 import ./tray { Tray }
@@ -25,6 +26,9 @@ pub type Census {
   }
 
   claim are_distinct(@groups)
+  claim takes_at_least(measurable(@entries), @floors.values().sum())
+
+pub spec fn measurable(entries: [Entry]) -> [Piece] { entries.filter_map(entry => entry.piece) }
 
 pub fn Census.of(tray: Tray) -> Census {
   claim result.entries.size == tray.fragments.size
@@ -40,6 +44,12 @@ pub fn Census.of(tray: Tray) -> Census {
   entries = tray.fragments.map(fragment => Entry(fragment, tray.error))
   pieces = pieces_of(entries)
   proposal = search.propose(pieces)
+  prove every piece in pieces { measurable(entries).has(piece) }
+  proof fewest.more_pieces_take_no_fewer(
+    pieces,
+    measurable(entries),
+    proposal.floors.values().sum(),
+  )
   groups = gather(pieces.sorted_by(piece => proposal.ranks[piece.id]))
   Census { entries, groups, floors: proposal.floors }
 }
@@ -72,7 +82,37 @@ fn pieces_of(entries: [Entry]) -> List<Piece> {
 
 // The fewest vessels that there could be. It's under `groups.size` only if the search was cut
 // short.
-pub fn Census.floor(self) -> Int { @floors.values().sum() }
+pub fn Census.floor(self) -> Int {
+  // No grouping that keeps the rules has fewer vessels.
+  claim takes_at_least(measurable(@entries), result)
+
+  // So the count's two ends are in order, and where they meet, the groups are the fewest.
+  claim result <= @groups.size
+
+  prove every piece in measurable(@entries) {
+    any group in @groups { group.pieces.has(piece) }
+  } by {
+    its_group_has_it(self, piece)
+  }
+
+  proof fewest.groups_are_a_grouping(@groups, measurable(@entries))
+  @floors.values().sum()
+}
+
+proof fn its_group_has_it(census: Census, piece: Piece) {
+  require measurable(census.entries).has(piece)
+
+  claim any group in census.groups { group.pieces.has(piece) }
+
+  prove any entry in census.entries { entry.piece == piece }
+  prove places(census.groups, piece.id) == 1
+
+  if census.groups.first_where(group => copies(group.pieces, piece.id) > 0) is some(group) {
+    prove every member in group.pieces {
+      if member.id == piece.id { member == piece }
+    }
+  }
+}
 
 pub fn Census.entry(self, id: Int) -> read Entry? {
   @entries.first_where(entry => entry.fragment.id == id)

@@ -1,6 +1,6 @@
 // What it means for a number of vessels to be one that no grouping gets under. It's only for
 // claims, and shares nothing with the search.
-import ./grouping { Piece, could_lie_on }
+import ./grouping { Group, Piece, could_lie_on }
 import ./lengths { Diameter }
 
 // A vessel in anybody's grouping.
@@ -61,4 +61,26 @@ pub proof fn wares_add_up(pieces: [Piece], counts: Map<Text, Int>) {
     prove listed.sum(entry => pots.count(pot => pot.ware == entry.key))
       == wares.sum(ware => pots.count(pot => pot.ware == ware))
   }
+}
+
+pub proof fn more_pieces_take_no_fewer(some_pieces: [Piece], pieces: [Piece], count: Int) {
+  require takes_at_least(some_pieces, count) and every piece in some_pieces { pieces.has(piece) }
+
+  claim takes_at_least(pieces, count)
+}
+
+pub proof fn groups_are_a_grouping(groups: [Group], pieces: [Piece]) {
+  require every piece in pieces {
+    any group in groups { group.pieces.has(piece) }
+  }
+
+  claim any pots: List<Pot> { pots.size == groups.size and is_grouping(pots, pieces) }
+
+  own = groups.map(group => Pot {
+    ware: group.ware,
+    diameter: group.band.high,
+    pieces: group.pieces,
+  })
+
+  prove is_grouping(own, pieces)
 }
