@@ -73,7 +73,27 @@ pub fn Group.diameter(self) -> Diameter {
   @possible().nearest(Mm.units(weighted / max(1, @length.units)))
 }
 
-pub fn Group.share(self) -> Percent { lengths.share(@length, @diameter()) }
+pub fn Group.share(self) -> Percent {
+  claim result == lengths.share(@length, @diameter())
+
+  // Its pieces' shares of that rim come to no more than its own, or than a full circle.
+  claim @pieces.sum(piece => lengths.share(piece.length, @diameter()).units) <= result.units <= 1000
+
+  diameter = @diameter()
+  proof shares_round_down(@pieces, diameter)
+  lengths.share(@length, diameter)
+}
+
+proof fn shares_round_down(pieces: [Piece], diameter: Diameter) {
+  claim pieces.sum(piece => lengths.share(piece.length, diameter).units)
+      * circumference(diameter).units
+    <= pieces.sum(piece => piece.length.units) * 1000
+
+  last = pieces.last() else return
+  shares_round_down(pieces[..pieces.size - 1], diameter)
+  prove lengths.share(last.length, diameter).units * circumference(diameter).units
+    <= last.length.units * 1000
+}
 
 // The brief's rule, in its own terms: every piece allows this diameter, and together they come to
 // no more than π times it.
