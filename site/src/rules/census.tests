@@ -56,6 +56,15 @@ test "an arc that fits gives the reading, one that doesn't is passed over, and n
   expect lengths.to_float(piece.reading).is_near(expected, 0.11)
 }
 
+// The arc is 900 / 9.2 + 9.2 across, and misses the middle point by 0.8.
+test "it's the tray's own error that an arc has to be within, to give the reading" {
+  spots = [Spot { x: -30.0, y: 0.0 }, Spot { x: 0.0, y: 10.0 }, Spot { x: 30.0, y: 0.0 }]
+  var fragment = Fragment { id: 1, label: "A", ware: "Haji", spots }
+  fragment.move(:handle(:middle), Point { y: 9.2 })
+  expect Entry(fragment, 0.8).piece?.reading == 107.0
+  expect Entry(fragment, 0.79).piece?.reading == 100.0
+}
+
 // This arc is within error, and 91.85 mm across. The band is rounded inward, and starts at 91.9.
 test "an arc at the very end of what fits is recorded inside the band" {
   spots = [Spot { x: -30.0, y: 0.0 }, Spot { x: 0.0, y: 10.0 }, Spot { x: 30.0, y: 0.0 }]

@@ -25,6 +25,7 @@ pub type Entry {
 
 pub fn Entry.new(fragment: Fragment, error: Tolerance) -> Entry {
   claim result.fragment == fragment and result.error == error
+  claim identical(result.finding, measure(fragment.points(), error))
 
   finding = measure(fragment.points(), error)
   :measured(found) = finding else return Entry { fragment, error, finding, piece: none }

@@ -43,7 +43,12 @@ pub data Fragment is Json {
   handles: Handles? = none,
 } where spots.size <= most_points
 
-pub fn Fragment.points(self) -> List<Point> { @spots.map(spot => spot.point()) }
+pub fn Fragment.points(self) -> List<Point> {
+  claim result.size == @spots.size
+  claim every at, spot in @spots { identical(result[at], spot.point()) }
+
+  @spots.map(spot => spot.point())
+}
 
 pub fn Fragment.own_arc(self) -> Arc? { (try @handles).arc() }
 

@@ -26,6 +26,27 @@ test "a fragment is too straight if a line fits it, or a circle wider than any p
   expect measure(chord(30.0, 1.5), 0.5) is :measured(_)
 }
 
+test "a fragment is too short under eight errors across, and not at eight" {
+  expect measure(chord(1.99, 2.0), 0.5) is :undetermined(:too_short)
+  expect measure(chord(2.0, 2.0), 0.5) is :measured(_)
+  expect measure(chord(3.99, 4.0), 1.0) is :undetermined(:too_short)
+  expect measure(chord(4.0, 4.0), 1.0) is :measured(_)
+}
+
+// The widest circle is 900 / (rise - 1) + rise, which is 2001.45 and then 1997.02.
+test "a band can reach up to 2 m, and no further" {
+  expect measure(chord(30.0, 1.45), 0.5) is :undetermined(:too_straight(_, _))
+  :measured(found) = measure(chord(30.0, 1.451), 0.5) else panic("this can be measured")
+  expect found.band.high == 1997.0
+}
+
+// 359 degrees of a rim of 100 mm is 313.3, and a rim of 99 mm only holds 311.0.
+test "a rim that's nearly whole keeps its length, though the band's narrow end can't hold it" {
+  points = List.filled_by(360, degrees => Point.toward(F64(degrees).to_radians()) * 50.0)
+  :measured(found) = measure(points, 0.5) else panic("this can be measured")
+  expect found.band == Band { low: 99.0, high: 101.0 } and found.length == 313.3
+}
+
 test "a smaller error can bound a fragment that a larger one can't" {
   expect measure(chord(30.0, 1.0), 0.1) is :measured(_)
 }
@@ -39,6 +60,12 @@ test "scattered points say what error they'd need" {
 test "a clump that fits a narrow circle and a wide one, but none between, isn't given a band" {
   points = points_at([(3.9, 2.2), (13.4, 2.6), (9.8, 3.2), (4.7, 0.3)])
   expect allows(points, 1.0, 9.0) and allows(points, 1.0, 380.0) and not allows(points, 1.0, 27.2)
+  expect measure(points, 1.0) is :undetermined(:ambiguous)
+}
+
+test "a clump whose gap is on the narrow side of its best fit isn't given a band" {
+  points = points_at([(12.1, 1.3), (2.0, 1.7), (9.4, 0.7), (10.5, 2.9)])
+  expect allows(points, 1.0, 10.0) and allows(points, 1.0, 107.0) and not allows(points, 1.0, 18.0)
   expect measure(points, 1.0) is :undetermined(:ambiguous)
 }
 
@@ -75,4 +102,14 @@ test "whatever the points, a band is exactly the diameters that they allow" (
   points =
     cells[..if has_four { 4 } else { 5 }].map(((x, y)) => Point { x: F64(x), y: F64(y) / 3.0 })
   if measure(points, 1.0) is :measured(found) { expect_just_the_band(points, 1.0, found.band) }
+}
+
+test "a fragment's length is its true rim's, less the widest gap between its points" (
+  sherd: Sherd,
+) {
+  points = Sherd { ..sherd, nudges: List.filled(14, 0) }.points(0.5)
+  :measured(found) = measure(points, 0.5) else return
+  widest_gap = max(360.0 - F64(sherd.degrees), F64(sherd.degrees) / 13.0)
+  expected = F64(sherd.diameter) / 2.0 * (360.0 - widest_gap).to_radians()
+  expect to_float(found.length).is_near(expected, 0.051)
 }
