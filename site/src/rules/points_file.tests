@@ -1,3 +1,5 @@
+import ../geometry/point { Point }
+import ../helpers { bowl }
 import ./example { example_tray }
 
 test "what's written reads back, and merging it again changes nothing" {
@@ -22,4 +24,18 @@ test "a bad row is named by its line" {
   expect read(top + ",Sue,1,2") fails Problem.unnamed(3)
   expect read(top + "A,Haji,1,2") fails Problem.two_wares(3)
   expect read(top + "A,Sue,1,") fails typed_points.Mistake.not_a_pair(3)
+}
+
+test "a known label takes the file's ware and points, and keeps its arc if the points are the same" {
+  var tray = Tray()
+  id = tray.add("A", "Haji", spots: bowl)
+  var before = copy tray.fragments[0]
+  before.move(:handle(:middle), Point { y: 9.6 })
+  tray.update(before)
+  expect before.handles is not none
+
+  merge(edit tray, [Listed { label: "ａ", ware: "Sue", spots: bowl }])
+  expect tray.fragments == [Fragment { ..before, ware: "Sue" }]
+  merge(edit tray, [Listed { label: "a", ware: "Sue", spots: bowl.reversed() }])
+  expect tray.fragments == [Fragment { id, label: "A", ware: "Sue", spots: bowl.reversed() }]
 }

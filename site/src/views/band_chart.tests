@@ -1,5 +1,5 @@
 import test_tabs { BrowserTab, css }
-import ../helpers { open_mixed_tray, open_tray, spots }
+import ../helpers { bowl, open_mixed_tray, open_tray, spots }
 
 with test_tabs
 
@@ -16,6 +16,16 @@ test "each ware lists its vessels, and each vessel its fragments' shares" {
   expect tab.texts(css(".ware li")) == ["H3 33.3%", "H1 25.2%", "H2 12.7%", "S1 55.5%", "S2 52.7%"]
   tab.click("H2")
   expect tab.value("Label") == "H2"
+}
+
+// Five bowls are 322.0 mm of rim, which takes 102.5 mm, though each of them allows 91.9.
+test "a crowded vessel's range starts where its fragments first fit round it" {
+  tab = open_tray(List.filled_by(5, at => ("{at}", "Haji", bowl)))
+  tab.click("Vessels 1")
+  expect tab.texts(css(".vessel p")) == ["Vessel 1 102.5–110.0 mm 100.0% of its rim"]
+  expect tab.texts(css(".vessel li small")) == List.filled(5, "20.0%")
+  expect percent(tab, css("li:first-child .shared"), "left")
+    > percent(tab, css("li:first-child .recorded"), "left")
 }
 
 // The second's band is from 900 / 10 + 9 to 900 / 8 + 9, and the first's is from 91.9 to 110.
