@@ -45,6 +45,14 @@ test "a file that has one label twice opens, and says which fragment was relabel
   expect_both_can_be_worked_on(tab)
 }
 
+test "a full tray whose labels are all the same opens" {
+  fragments = List.filled_by(500, id => "\{\"id\":{id},\"label\":\"甕\",\"ware\":\"Sue\"}")
+  tab = open_bowl()
+  open_file(tab, "tray.json", `{"next_id":500,"fragments":[` + fragments.join(",") + "]}")
+  expect tab.has_text(css(".toast", showing: "used twice"), "甕 (5), 甕 (6) and 494 more.")
+  expect saved_tray(tab).fragments.last()?.label == "甕 (500)"
+}
+
 test "a tray that's already in the browser with one label twice isn't lost" {
   tab = open_blank_tab()
   tab.store(:local, "tray", clashing)
