@@ -99,6 +99,18 @@ pub fn Census.floor(self) -> Int {
   @floors.values().sum()
 }
 
+pub proof fn a_member_is_its_entrys_piece(census: Census, entry_at: Int, group_at: Int) {
+  require 0 <= entry_at < census.entries.size and 0 <= group_at < census.groups.size
+  require copies(census.groups[group_at].pieces, census.entries[entry_at].fragment.id) > 0
+
+  claim census.entries[entry_at].piece is some(piece) and census.groups[group_at].pieces.has(piece)
+
+  id = census.entries[entry_at].fragment.id
+  if census.groups[group_at].pieces.first_where(piece => piece.id == id) is some(member) {
+    prove census.entries.find_where(entry => entry.piece == member) == entry_at
+  }
+}
+
 proof fn its_group_has_it(census: Census, piece: Piece) {
   require measurable(census.entries).has(piece)
 

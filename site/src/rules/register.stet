@@ -1,7 +1,7 @@
 // The results as a table, with a row for each fragment.
 import csv
 import fields
-import ./census { Census }
+import ./census { Census, a_member_is_its_entrys_piece }
 import ./entry { Entry }
 import ./fragment { name_key }
 import ./grouping { copies }
@@ -73,6 +73,12 @@ pub proof fn a_vessels_rows_could_be_one_pot(census: Census, number: Int) {
     if row.vessel == number {
       census.entries[at].piece is some(piece) and group.pieces.has(piece)
     }
+  } by {
+    a_member_is_its_entrys_piece(census, at, number - 1)
+  }
+
+  if census.entries.find_where(entry => entry.piece == group.pieces[0]) is some(at) {
+    prove listed[at].vessel == number
   }
 
   grouping.no_more_than_the_pieces(
