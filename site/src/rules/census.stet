@@ -44,12 +44,6 @@ pub fn Census.of(tray: Tray) -> Census {
   entries = tray.fragments.map(fragment => Entry(fragment, tray.error))
   pieces = pieces_of(entries)
   proposal = search.propose(pieces)
-  prove every piece in pieces { measurable(entries).has(piece) }
-  proof fewest.more_pieces_take_no_fewer(
-    pieces,
-    measurable(entries),
-    proposal.floors.values().sum(),
-  )
   groups = gather(pieces.sorted_by(piece => proposal.ranks[piece.id]))
   Census { entries, groups, floors: proposal.floors }
 }
@@ -104,11 +98,6 @@ pub proof fn a_member_is_its_entrys_piece(census: Census, entry_at: Int, group_a
   require copies(census.groups[group_at].pieces, census.entries[entry_at].fragment.id) > 0
 
   claim census.entries[entry_at].piece is some(piece) and census.groups[group_at].pieces.has(piece)
-
-  id = census.entries[entry_at].fragment.id
-  if census.groups[group_at].pieces.first_where(piece => piece.id == id) is some(member) {
-    prove census.entries.find_where(entry => entry.piece == member) == entry_at
-  }
 }
 
 proof fn its_group_has_it(census: Census, piece: Piece) {

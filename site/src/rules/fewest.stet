@@ -17,12 +17,14 @@ pub spec fn is_grouping(pots: [Pot], pieces: [Piece]) -> Bool {
   }
 }
 
+// No grouping of these pieces has under `count` pots.
 pub spec fn takes_at_least(pieces: [Piece], count: Int) -> Bool {
   every pots: List<Pot> {
     if is_grouping(pots, pieces) { count <= pots.size }
   }
 }
 
+// No grouping of these pieces has under `count` pots of this ware.
 pub spec fn ware_takes_at_least(pieces: [Piece], ware: Text, count: Int) -> Bool {
   opaque
 
@@ -58,17 +60,10 @@ pub proof fn wares_add_up(pieces: [Piece], counts: Map<Text, Int>) {
     wares = listed.map(entry => entry.key)
     grouping.counted_by_ware(wares, pots, pot => pot.ware)
     sum_le(listed, entry => entry.value, entry => pots.count(pot => pot.ware == entry.key))
-    prove listed.sum(entry => pots.count(pot => pot.ware == entry.key))
-      == wares.sum(ware => pots.count(pot => pot.ware == ware))
   }
 }
 
-pub proof fn more_pieces_take_no_fewer(some_pieces: [Piece], pieces: [Piece], count: Int) {
-  require takes_at_least(some_pieces, count) and every piece in some_pieces { pieces.has(piece) }
-
-  claim takes_at_least(pieces, count)
-}
-
+// The page's own groups are one of the groupings, so there always is one.
 pub proof fn groups_are_a_grouping(groups: [Group], pieces: [Piece]) {
   require every piece in pieces {
     any group in groups { group.pieces.has(piece) }

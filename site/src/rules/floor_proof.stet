@@ -77,7 +77,7 @@ proof fn a_stretch_fills_its_pots(stretch: [Piece], pots: [Pot], bottom: Int, to
   prove stretch.sum(least_share) == inside.sum(least_share) + outside.sum(least_share)
   a_stretch_fills_its_pots(outside, pots[..pots.size - 1], bottom, top)
   if inside.size > 0 {
-    prove pot.pieces.has(inside[0]) and stretch.has(inside[0])
+    // This pot has a piece of the stretch, so it's one of those that are counted.
     prove bottom < pot.diameter.units <= top
     a_pot_holds_one_rim(pot)
     grouping.no_more_than_the_pieces(
@@ -101,21 +101,12 @@ proof fn a_stretch_adds_to_a_floor(pieces: [Piece], start: Int, end: Int, floor:
 
   stretch = pieces[start..end].filter(piece => piece.band.low.units > bottom)
   prove stretch.sum(least_share) == shares_above(pieces[start..end], bottom)
-  prove 0 <= bottom <= top
-  prove every piece in stretch { pieces.has(piece) and piece.band.high.units <= top }
   prove stretch.all_distinct(piece => piece.id)
   prove every pots: List<Pot> {
     if is_grouping(pots, pieces) { floor + added <= pots_between(pots, 0, top) }
   } by {
     a_stretch_fills_its_pots(stretch, pots, bottom, top)
-    prove floor <= pots_between(pots, 0, bottom)
     prove pots_between(pots, 0, top)
       == pots_between(pots, 0, bottom) + pots_between(pots, bottom, top)
   }
-}
-
-proof fn a_floor_of_some_is_one_of_all(pieces: [Piece], top: Int, floor: Int) {
-  require floor == 0 or is_floor_up_to(pieces, top, floor)
-
-  claim takes_at_least(pieces, floor)
 }

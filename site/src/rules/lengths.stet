@@ -53,10 +53,6 @@ pub proof fn a_wider_rim_gives_no_more(length: Length, narrow: Diameter, wide: D
   require narrow <= wide
 
   claim share(length, wide) <= share(length, narrow)
-
-  (less, more) = (circumference(narrow).units, circumference(wide).units)
-  prove less <= more
-  prove length.units * 1000 / more <= length.units * 1000 / less
 }
 
 pub fn to_float(length: Mm) -> F64 { F64(length.units) / 10.0 }

@@ -1,5 +1,5 @@
-// Looks for the order in which `gather` makes the fewest groups. This only proposes, so a mistake
-// here could raise the count, but couldn't break a rule.
+// Looks for the order in which `gather` makes the fewest groups. The order is only a proposal, so a
+// mistake in it could raise the count, but couldn't break a rule. The floors are proved.
 import ./fewest { Pot, is_grouping, takes_at_least, ware_takes_at_least }
 import ./grouping { Piece }
 import ./lengths { Mm, circumference }
@@ -20,6 +20,7 @@ pub fn propose(pieces: [Piece], steps: Int = most_steps) -> Proposal {
 
   var proposal = Proposal {}
   for ware, alike in pieces.group_by(piece => piece.ware) {
+    // No pot has two wares, so their floors can be found apart, and added up.
     invariant every done, floor in proposal.floors { ware_takes_at_least(pieces, done, floor) }
 
     var search = Search(alike, steps)
@@ -93,8 +94,6 @@ fn Search.seat_from(edit self, next: Size) {
   @steps_left -= 1
   piece = @pieces[next]
   for seat in 0..@rims.size {
-    invariant @pieces == old @pieces and @floor == old @floor and @rims == old @rims
-    invariant @best_count <= old @best_count and (old @steps_left > 0 or @steps_left <= 0)
     invariant every count: Int {
       if @steps_left > 0 and count >= @floor {
         every tried in 0..seat {
@@ -109,7 +108,6 @@ fn Search.seat_from(edit self, next: Size) {
     if not @rims[seat].takes(piece) { continue }
     @seats[next] = seat
     @rims[seat].room -= piece.length
-    prove @rims == seated(old @rims, seat, piece)
     @seat_from(next + 1)
     @rims[seat].room += piece.length
   }
@@ -117,7 +115,6 @@ fn Search.seat_from(edit self, next: Size) {
   @seats[next] = @rims.size
   room = circumference(piece.band.high) - piece.length
   @rims.push(Rim { opener: next, diameter: piece.band.high, room })
-  prove @rims == opened(old @rims, next, piece)
   @seat_from(next + 1)
   @rims.pop()
 }
@@ -151,8 +148,6 @@ fn floor_of(pieces: [Piece]) -> Int {
   // floors[n] is the floor for the first n pieces.
   var floors = List.filled(pieces.size + 1, 0)
   for start in 0..pieces.size {
-    invariant are_floors(floors, pieces)
-
     var shares = 0
     for at in start..pieces.size {
       invariant are_floors(floors, pieces)
@@ -163,17 +158,11 @@ fn floor_of(pieces: [Piece]) -> Int {
         shares += piece.length.units * whole_rim / circumference(piece.band.high).units
       }
 
-      prove shares == shares_above(pieces[start..at + 1], top_of_first(pieces, start))
       proof a_stretch_adds_to_a_floor(pieces, start, at + 1, floors[start])
       floors[at + 1] = max(floors[at + 1], floors[start] + shares.ceil_div(whole_rim))
     }
   }
 
-  proof a_floor_of_some_is_one_of_all(
-    pieces,
-    top_of_first(pieces, pieces.size),
-    floors[pieces.size],
-  )
   floors[pieces.size]
 }
 

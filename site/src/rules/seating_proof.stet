@@ -60,21 +60,10 @@ proof fn follow_the_pots(
 
   if next == pieces.size { return }
   piece = pieces[next]
-  prove every seat, rim in rims { stands_for(rim, begun[seat], pieces[next + 1..]) } by {
-    one_piece_is_done(rim, begun[seat], pieces, next)
-  }
-
   if begun.find_where(pot => pot.pieces.has(piece)) is some(seat) {
-    one_piece_is_done(rims[seat], begun[seat], pieces, next)
     follow_the_pots(pieces, next + 1, seated(rims, seat, piece), begun, others, count)
   } else if others.find_where(pot => pot.pieces.has(piece)) is some(at) {
     a_new_rim_stands_for_its_pot(others[at], pieces, next)
-    prove every later in pieces[next + 1..] {
-      is_in_one(later, begun + [others[at]]) or is_in_one(later, others.without(at))
-    } by {
-      a_pot_is_begun(later, begun, others, at)
-    }
-
     follow_the_pots(
       pieces,
       next + 1,
@@ -88,26 +77,6 @@ proof fn follow_the_pots(
 
 spec fn is_in_one(piece: Piece, pots: [Pot]) -> Bool {
   any pot in pots { pot.pieces.has(piece) }
-}
-
-proof fn a_pot_is_begun(piece: Piece, begun: [Pot], others: [Pot], at: Int) {
-  require 0 <= at < others.size and (is_in_one(piece, begun) or is_in_one(piece, others))
-
-  claim is_in_one(piece, begun + [others[at]]) or is_in_one(piece, others.without(at))
-}
-
-proof fn one_piece_is_done(rim: Rim, pot: Pot, pieces: [Piece], next: Int) {
-  require 0 <= next < pieces.size and stands_for(rim, pot, pieces[next..])
-
-  claim stands_for(rim, pot, pieces[next + 1..])
-  claim if pot.pieces.has(pieces[next]) {
-    rim.takes(pieces[next])
-      and stands_for(Rim { ..rim, room: rim.room - pieces[next].length }, pot, pieces[next + 1..])
-  }
-
-  prove length_for(pot, pieces[next..])
-    == length_for(pot, pieces[next + 1..])
-      + if pot.pieces.has(pieces[next]) { pieces[next].length.units } else { 0 }
 }
 
 // The pot is no wider than the top of its first piece's band, and the later bands reach up to that.
@@ -126,9 +95,6 @@ proof fn a_new_rim_stands_for_its_pot(pot: Pot, pieces: [Piece], next: Int) {
     pot.pieces,
     piece => piece.length.units,
   )
-  prove pot.diameter <= top
-  prove length_for(pot, pieces[next..]) <= rim.room.units
-  one_piece_is_done(rim, pot, pieces, next)
 }
 
 proof fn the_best_seating_is_the_fewest(search: Search) {

@@ -85,9 +85,6 @@ proof fn none_is_lost(listed: [Tally], wares: [Text], all: [Vessel]) {
   grouping.counted_by_ware(wares, all, vessel => vessel.group.ware)
   prove listed.map(tally => tally.vessels.size)
     == wares.map(ware => all.count(vessel => vessel.group.ware == ware))
-  prove listed.sum(tally => tally.vessels.size)
-    == wares.sum(ware => all.count(vessel => vessel.group.ware == ware))
-  count_same(all, vessel => wares.has(vessel.group.ware), _ => true)
 }
 
 pub type Rims = Decimal(2)

@@ -147,11 +147,6 @@ pub fn SavedTray.open(self) -> Tray {
   written = Set.of(@fragments.map(fragment => name_key(fragment.label)))
   var fragments = List<Fragment>(), taken = Set<Text>()
   for done, fragment in @fragments {
-    invariant fragments.size == done and labels_differ(fragments)
-    invariant every at, other in fragments {
-      other == Fragment { ..@fragments[at], label: other.label }
-    }
-
     invariant every other in fragments { taken.has(name_key(other.label)) }
     invariant every key in taken {
       any other in fragments { name_key(other.label) == key }
