@@ -44,6 +44,15 @@ test "a stray point is reported, with the error that it would take" {
   expect tab.has_text(css(".misses p"), "misses 4 of 4 points.")
 }
 
+// The circles that fit run from 101.06 - 1 to 99.08 + 1, and no tenth is between those.
+test "a rim whose band is under 0.1 mm wide is measured and counted" {
+  tab = open_tray([
+    ("A1", "Haji", spots([(49.54, 0.0), (0.0, 50.53), (-49.54, 0.0), (0.0, -50.53)])),
+  ])
+  expect tab.has_text(css(".misses p"), "within error of all 4 points.")
+  expect tab.texts(css(".figure")) == ["100.1 mm", "75.0%"] and tab.is_visible("Vessels 1")
+}
+
 // The corridor's edge stands for 0.5 mm, and the middle point is left 0.3 mm outside the arc.
 test "the strip draws each point's miss on its own side, to the corridor's scale" {
   tab = open_bowl()
