@@ -93,6 +93,28 @@ test "a real fragment is measured, and its band has the true diameter" (sherd: S
   expect_just_the_band(points, 0.5, found.band)
 }
 
+type Hundredths = Int where 100_00 <= it <= 900_00
+type Sweep = Int where 120 <= it <= 340
+type Side = inside | on | outside
+type Sides = List<Side> where 3 <= it.size <= 30
+
+// The points are as far off as the error lets them be, so that they leave the band little room.
+test "a long stretch of any rim is measured, at any error that its points are within" (
+  diameter: Hundredths,
+  degrees: Sweep,
+  sides: Sides,
+  error: Tolerance,
+) {
+  step = F64(degrees).to_radians() / F64(sides.size - 1)
+  points = List.filled_by(sides.size, at => {
+    Point.toward(step * F64(at)) * (F64(diameter) / 200.0 + F64(Int(sides[at]) - 1) * in_mm(error))
+  })
+
+  finding = measure(points, error)
+  expect finding is :measured(found)
+    and found.band.low.units * 10 - 10 < diameter < found.band.high.units * 10 + 10
+}
+
 type Cell = Int where 0 <= it <= 24
 
 test "whatever the points, a band is exactly the diameters that they allow" (
