@@ -53,12 +53,13 @@ fn bound(points: [Point], error: F64) -> Measurement {
     (best, loosest, tightest) else fail Reason.too_straight(tightest, loosest)
   if widest.diameter() > to_float(widest_rim) { fail Reason.too_straight(tightest, loosest) }
 
-  band = band_between(narrowest, widest) else fail scattered
-  miss = best.worst_miss(points)
-  if not [narrowest, widest].all(end => is_joined(closest, miss, end, error)) {
+  // A best fit that only just fits has no room to spare but what's allowed for rounding.
+  (miss, allowed) = (best.worst_miss(points), error + 2.0 * fitting.slack)
+  if not [narrowest, widest].all(end => is_joined(closest, miss, end, allowed)) {
     fail Reason.ambiguous
   }
 
+  band = band_between(narrowest, widest)
   length = min(rounded(Arc.along(best, points).length()), circumference(band.high))
   Measurement { band, length, closest, narrowest, widest }
 }
@@ -69,11 +70,14 @@ fn has_three(points: [Point]) -> Bool {
   points.any(point => min(point.distance_to(first), point.distance_to(second)) > 0.005)
 }
 
-// Both ends are rounded inward, so that the band has no diameter that the points rule out.
-fn band_between(narrowest: Circle, widest: Circle) -> Band? {
-  low = try Diameter.of(try Mm.from_float(narrowest.diameter().round_to(6), :ceiling))
-  high = try Diameter.of(try Mm.from_float(widest.diameter().round_to(6), :floor))
-  if low <= high { Band { low, high } } else { none }
+// Both ends are rounded inward, so that the band has no diameter that the points rule out. If that
+// would leave nothing, the band is the nearest tenth alone.
+fn band_between(narrowest: Circle, widest: Circle) -> Band {
+  (least, most) = (narrowest.diameter().round_to(6), widest.diameter().round_to(6))
+  (some(low), some(high)) = (Mm.from_float(least, :ceiling), Mm.from_float(most, :floor))
+    else panic("neither circle is wider than a pot")
+  nearest = rounded((least + most) / 2.0)
+  if low <= high { Band { low, high } } else { Band { low: nearest, high: nearest } }
 }
 
 // Whether every diameter between two circles that fit is sure to fit as well. It may not, since

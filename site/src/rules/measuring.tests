@@ -71,14 +71,23 @@ test "a clump whose gap is on the narrow side of its best fit isn't given a band
 
 fn expect_just_the_band(points: [Point], error: F64, band: Band) {
   (low, high) = (to_float(band.low), to_float(band.high))
+
+  // A lone diameter may have been rounded by 0.05 mm, which moves the circle by half of that.
+  allowed = error + 2.0 * fitting.slack + if low == high { 0.025 } else { 0.0 }
   for step in 0..=12 {
-    expect allows(points, error + 2.0 * fitting.slack, low + (high - low) * F64(step) / 12.0)
+    expect allows(points, allowed, low + (high - low) * F64(step) / 12.0)
   }
 
   for past in [0.11, 1.0, 20.0] {
     expect not allows(points, error, high + past)
     if past < low / 2.0 { expect not allows(points, error, low - past) }
   }
+}
+
+test "a band that has no whole tenth in it is the nearest one" {
+  points = points_at([(2.0, 0.0), (3.0, 3.0), (12.0, 3.0), (8.0, 0.0)])
+  expect allows(points, 1.0, 9.01) and not allows(points, 1.0, 9.0) and not allows(points, 1.0, 9.1)
+  expect measure(points, 1.0) is :measured(found) and found.band == Band { low: 9.0, high: 9.0 }
 }
 
 test "a real fragment is measured, and its band has the true diameter" (sherd: Sherd) {

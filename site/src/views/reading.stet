@@ -15,7 +15,12 @@ pub view Reading(entry: Entry) {
       <p class="figure">{band_text(piece.band)}</p>
       <Gauge band={piece.band} reading={to_float(piece.reading)}/>
       <p class="note">
-        "Each of these has a circle within ±{entry.error} mm of every point. It's recorded as "
+        if piece.band.low < piece.band.high {
+          "Each of these has a circle within ±{entry.error} mm of every point."
+        } else {
+          "At ±{entry.error} mm, the points fix it to within 0.1 mm of this."
+        }
+        " It's recorded as "
         <strong class="recorded">"{piece.reading} mm"</strong>"."
       </p>
     } else if entry.finding is :undetermined(reason) {

@@ -51,6 +51,8 @@ test "a rim whose band is under 0.1 mm wide is measured and counted" {
   ])
   expect tab.has_text(css(".misses p"), "within error of all 4 points.")
   expect tab.texts(css(".figure")) == ["100.1 mm", "75.0%"] and tab.is_visible("Vessels 1")
+  expect tab.texts(css(".diameter .note"))
+    == ["At ±0.50 mm, the points fix it to within 0.1 mm of this. It's recorded as 100.1 mm."]
 }
 
 // The corridor's edge stands for 0.5 mm, and the middle point is left 0.3 mm outside the arc.
