@@ -96,3 +96,13 @@ test "the example says that it's one, and emptying it can be undone" {
   tab.click("Undo")
   expect tab.is_visible("18 fragments")
 }
+
+test "a CSV that's opened on a first visit isn't quietly counted with the example" {
+  tab = open_tab("/")
+  open_file(tab, "mine.csv", top + "B,Gaki,-30,0\nB,Gaki,0,10\nB,Gaki,30,0\n")
+  tab.click("Vessels 7")
+  expect tab.has_text(css("body"), "This tray still has 18 made-up fragments from the example.")
+  tab.click("Remove the example")
+  expect tab.texts(css(".summary h2")) == ["At least 1 vessel"]
+  expect saved_tray(tab).fragments.map(fragment => fragment.spots) == [bowl]
+}
