@@ -106,3 +106,36 @@ test "a CSV that's opened on a first visit isn't quietly counted with the exampl
   expect tab.texts(css(".summary h2")) == ["At least 1 vessel"]
   expect saved_tray(tab).fragments.map(fragment => fragment.spots) == [bowl]
 }
+
+type Edit = add | import_points | nudge | relabel | delete | reload
+
+fn make(tab: BrowserTab, change: Edit, number: Int) {
+  match change {
+    :add => tab.click("New fragment")
+    :import_points => open_file(tab, "{number}.csv", top + "Mine {number},Sue,1,2")
+    :reload => tab.reload()
+    :nudge | :relabel | :delete => {
+      tab.click("Open SK12-0{number}")
+      if change == :nudge { tab.press_in("Point 1", "left") }
+      if change == :relabel { tab.type("Label", "Renamed {number}") }
+      if change == :delete { tab.click("Delete this fragment") } else { tab.press("enter") }
+    }
+  }
+}
+
+test "however the example is edited, the page says that it's there, and removes only that" {
+  set_time_limit(120s)
+  edits = [each(Edit.all), each(Edit.add, Edit.import_points, Edit.reload)]
+  tab = open_tab("/")
+  for at, change in edits { make(tab, change, at + 1) }
+  own = edits.count(change => change is :add | :import_points)
+  expect tab.is_visible("Start your own") == (own == 0)
+  if own == 0 { return }
+
+  made_up = 18 - edits.count(change => change == :delete)
+  tab.click("Register")
+  expect tab.has_text(css("body"), "This tray still has {made_up} made-up fragments")
+  tab.click("Remove the example")
+  expect saved_tray(tab).fragments.size == own and not tab.has_text(css("body"), "made-up")
+  expect saved_tray(tab).fragments.all(fragment => fragment.spots.size <= 1)
+}
