@@ -42,6 +42,7 @@ view Page() {
         "The tray that was saved in this browser couldn't be read, so this is the example."
       </p>
     }
+    if not desk.made_up.is_empty() and not desk.is_example { <ExampleWarning/> }
     <main>
       <tabs.Panel id="screens">
         match screen.shown {
@@ -54,6 +55,14 @@ view Page() {
     <toasts.ToastList/>
     <tooltips.Tooltips/>
   </div>
+}
+
+view ExampleWarning() {
+  <p class="alert warning" role="status">
+    "This tray still has {desk.made_up.size.with_noun("made-up fragment", "made-up fragments")} from "
+    "the example. The count and the Register don't set them apart from yours. "
+    <button class="link" on.click={desk.remove_made_up()}>"Remove the example"</button>
+  </p>
 }
 
 view Masthead() {

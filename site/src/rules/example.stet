@@ -2,7 +2,7 @@
 import random
 import ../geometry/curve { Circle }
 import ../geometry/point { Point }
-import ./fragment { Name, Spot }
+import ./fragment { Fragment, Name, Spot }
 import ./tray { Tray }
 
 // Each fragment's ware, the diameter of the pot that it came from, and how many degrees it covers.
@@ -37,6 +37,14 @@ pub fn example_tray() -> Tray {
   }
 
   tray
+}
+
+// A fragment may have been renamed or played with, so this asks whether it still has most of the
+// points of one of the example's.
+pub fn is_made_up(fragment: Fragment, example: Tray) -> Bool {
+  example.fragments.any(original => {
+    original.spots.count(spot => fragment.spots.has(spot)) * 2 > original.spots.size
+  })
 }
 
 // Points along the top of a rim, as a slightly unsteady hand would take them.

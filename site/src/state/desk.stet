@@ -4,7 +4,7 @@ import extra/undo { History }
 import widgets/toasts
 import ../rules/census { Census }
 import ../rules/entry { Entry }
-import ../rules/example { example_tray }
+import ../rules/example { example_tray, is_made_up }
 import ../rules/fragment { Fragment }
 import ../rules/measuring { Tolerance }
 import ../rules/tray { Refusal, Tray }
@@ -29,8 +29,11 @@ pub live tray = @store.value.with_error(@trial_error else @store.value.error)
 pub live census = Census.of(@tray)
 pub live can_undo = @history.can_undo()
 pub live can_redo = @history.can_redo()
-pub live is_example = @tray.fragments == @first_tray.fragments
 pub live is_unreadable = @store.is_unreadable
+
+// The example's fragments are counted like any others, so the page has to say when they're here.
+pub live made_up = @store.value.fragments.filter(fragment => is_made_up(fragment, @first_tray))
+pub live is_example = 0 < @made_up.size == @tray.fragments.size
 
 live saved_entry: Entry? = chosen_entry() else @census.entries.first()
 pub live current: Entry? = drafted_entry() else @saved_entry
@@ -84,6 +87,16 @@ pub fn delete_current() {
   change(changed => changed.remove(doomed.id))
   @chosen_id = (@tray.fragments.get(at) else @tray.fragments.last())?.id
   toasts.show("Deleted {doomed.label}. Undo brings it back.")
+}
+
+pub fn remove_made_up() {
+  change(changed => {
+    for fragment in copy changed.fragments {
+      if is_made_up(fragment, @first_tray) { changed.remove(fragment.id) }
+    }
+  })
+
+  toasts.show("Removed the example. Undo brings it back.")
 }
 
 pub fn try_error(error: Tolerance) { @trial_error = error }
