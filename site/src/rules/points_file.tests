@@ -39,3 +39,8 @@ test "a known label takes the file's ware and points, and keeps its arc if the p
   merge(edit tray, [Listed { label: "a", ware: "Sue", spots: bowl.reversed() }])
   expect tray.fragments == [Fragment { id, label: "A", ware: "Sue", spots: bowl.reversed() }]
 }
+
+test "labels that differ by a circled number are different fragments" {
+  listed = read("label,ware,x_mm,y_mm\nP12,Sue,1,2\nP1②,Sue,3,4\nSK-①,Sue,5,6\nSK-1,Sue,7,8\n")
+  expect listed.map(item => item.label) == ["P12", "P1②", "SK-①", "SK-1"]
+}

@@ -53,3 +53,7 @@ test "a mistake names its line" {
   expect read_points("1 2\n1001 0") fails :off_the_sheet(2)
   expect read_points("NaN inf") fails _
 }
+
+test "a list's circled number isn't read as part of x" {
+  expect read_points("①12.5, 3.2") fails :not_a_pair(1)
+}
