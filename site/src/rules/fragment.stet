@@ -100,7 +100,22 @@ fn Fragment.move_handle(edit self, handle: Handle, to: Point) {
 }
 
 // Names are the same whatever their case, and whether they're typed in full or half width.
-pub fn name_key(name: Str) -> Text { unicode.name_key(unicode.nfkc(name)) }
+pub fn name_key(name: Str) -> Text { unicode.name_key(in_usual_width(name)) }
+
+// NFKC on the whole text would also turn ① and ² into digits. So it's only for the full-width and
+// half-width forms, the Roman numerals that a Japanese keyboard gives as one character, and spaces.
+pub fn in_usual_width(text: Str) -> Text {
+  var usual = ""
+  for char in text.chars {
+    if char is '\u{ff01}'..='\u{ffee}' | 'Ⅰ'..='ⅿ' or unicode.category(char) == :space_separator {
+      usual.add(unicode.nfkc("{char}"))
+    } else {
+      usual.push_char(char)
+    }
+  }
+
+  usual
+}
 
 expect name_key("ＳＫ１２　") == name_key("sk12") and name_key("ｽｴ") == name_key("スエ")
 expect Spot.near(Point { x: 1.234, y: -1000.0 }) == Spot { x: 1.23, y: -1000.0 }

@@ -61,6 +61,7 @@ fn labels_read(labels: [Text]) -> List<Text> {
 test "a saved label that's taken gets a number that no other fragment has" {
   expect labels_read(["A", "a", "Ａ", "B"]) == ["A", "a (2)", "Ａ (3)", "B"]
   expect labels_read(["A", "a", "A (2)"]) == ["A", "a (3)", "A (2)"]
+  expect labels_read(["1", "①"]) == ["1", "①"]
   long = "甕".repeat(40)
   expect labels_read([long, long]) == [long, "甕".repeat(33) + " (2)"]
 }

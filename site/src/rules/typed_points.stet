@@ -1,7 +1,6 @@
 // Reads points as they're typed, or pasted from a spreadsheet.
-import unicode
 import ../geometry/point { Point }
-import ./fragment { Spot }
+import ./fragment { Spot, in_usual_width }
 
 pub type Mistake = not_a_pair(line: Int) | off_the_sheet(line: Int)
 
@@ -37,7 +36,7 @@ pub fn read_spot(x: Str, y: Str, line: Int) -> Spot {
 
 // A Japanese keyboard gives full-width digits, and its own comma and minus sign.
 fn plain(text: Str) -> Text {
-  unicode.nfkc(text).replace("、", ",").replace("−", "-").replace("ー", "-").replace("。", ".")
+  in_usual_width(text).replace("、", ",").replace("−", "-").replace("ー", "-").replace("。", ".")
 }
 
 test "points can be typed in several ways" {
