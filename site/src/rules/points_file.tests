@@ -44,3 +44,12 @@ test "labels that differ by a circled number are different fragments" {
   listed = read("label,ware,x_mm,y_mm\nP12,Sue,1,2\nP1②,Sue,3,4\nSK-①,Sue,5,6\nSK-1,Sue,7,8\n")
   expect listed.map(item => item.label) == ["P12", "P1②", "SK-①", "SK-1"]
 }
+
+test "a file from before a fragment was plotted doesn't erase its points" {
+  var tray = Tray()
+  _ = tray.add("A", "Haji")
+  earlier = write(tray)
+  tray.update(Fragment { ..tray.fragments[0], spots: bowl })
+  merge(edit tray, read(earlier))
+  expect tray.fragments[0].spots == bowl
+}
