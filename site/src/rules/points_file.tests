@@ -53,3 +53,42 @@ test "a file from before a fragment was plotted doesn't erase its points" {
   merge(edit tray, read(earlier))
   expect tray.fragments[0].spots == bowl
 }
+
+type Label = a | b | c
+type PointCount = Int where 0 <= it <= 3
+
+// There are few labels and points, so that a file often gives a known label the same points or
+// none.
+fn tray_with(counts: [(Label, PointCount)], ware: Name) -> Tray {
+  var tray = Tray()
+  for (label, count) in counts {
+    if tray.labeled(label.name) is none { _ = tray.add(label.name, ware, spots: bowl[..count]) }
+  }
+
+  tray
+}
+
+test "a fragment's points and arc only give way to other points that the file has for it" (
+  mine: List<(Label, PointCount)>,
+  theirs: List<(Label, PointCount)>,
+) {
+  var tray = tray_with(mine, "Haji")
+  for fragment in copy tray.fragments {
+    var bent = copy fragment
+    bent.move(:handle(:middle), Point { y: 9.6 })
+    tray.update(bent)
+  }
+
+  (before, file) = (copy tray, tray_with(theirs, "Sue"))
+  merge(edit tray, read(write(file)))
+  for at, was in before.fragments {
+    expect tray.fragments[at] == match file.labeled(was.label) {
+      none => was
+      some(given) if given.spots.is_empty() or given.spots == was.spots => Fragment {
+        ..was,
+        ware: "Sue",
+      }
+      some(given) => Fragment { ..was, ware: "Sue", spots: given.spots, handles: none }
+    }
+  }
+}
