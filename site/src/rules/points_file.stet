@@ -57,7 +57,7 @@ pub fn read(text: Str) -> List<Listed> {
 }
 
 // A label that's already in the tray is the same fragment, so opening a file twice counts nothing
-// twice. Its arc is kept if its points haven't changed.
+// twice. Its points and its arc are kept unless the file has other points for it.
 pub fn merge(edit tray: Tray, listed: [Listed]) {
   for item in listed {
     known = copy (tray.labeled(item.label) else {
@@ -65,9 +65,12 @@ pub fn merge(edit tray: Tray, listed: [Listed]) {
       continue
     })
 
-    handles = if known.spots == item.spots { known.handles } else { none }
-    var fragment = Fragment { ..known, ware: item.ware, spots: [], handles }
-    fragment.add_points(item.spots)
+    var fragment = Fragment { ..known, ware: item.ware }
+    if not item.spots.is_empty() and item.spots != known.spots {
+      fragment = Fragment { ..fragment, spots: [], handles: none }
+      fragment.add_points(item.spots)
+    }
+
     tray.update(fragment)
   }
 }
