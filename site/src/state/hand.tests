@@ -161,3 +161,12 @@ test "another tab's change ends a drag here, and can't be undone from here" {
   expect saved_tray(tab).fragments[0].spots == spots([(-30.1, 0.0), (0.0, 10.0), (30.1, 0.0)])
   expect saved_tray(tab).fragments[0].handles is none
 }
+
+test "a handle can be dragged straight after a ware is typed" {
+  tab = open_bowl()
+  tab.type("Ware", "Bizen")
+  raise_middle(tab, 5.0)
+  tab.pointer_up()
+  fragment = saved_tray(tab).fragments[0]
+  expect fragment.ware == "Bizen" and fragment.handles is not none
+}
