@@ -170,3 +170,23 @@ test "a handle can be dragged straight after a ware is typed" {
   fragment = saved_tray(tab).fragments[0]
   expect fragment.ware == "Bizen" and fragment.handles is not none
 }
+
+test "whichever field is half typed, its entry and the drag that follows are both kept" {
+  (field, typed) = each(
+    ("Label", "B1"),
+    ("Ware", "Sue"),
+    ("Measuring error in mm", "0.60"),
+    ("x of point 1", "-30.20"),
+  )
+
+  tab = open_bowl()
+  from = each(middle_knob(tab), drawn_at(tab, "#point-2"))
+  tab.type(field, typed)
+  point_at(tab, from)
+  tab.pointer_down()
+  point_at(tab, from - Point { y: 30.0 })
+  tab.pointer_up()
+  tab.reload()
+  expect tab.value(field) == typed
+  expect (saved_tray(tab).fragments[0].arc()?.middle.y else 0.0) > 13.0
+}
