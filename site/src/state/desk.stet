@@ -5,7 +5,7 @@ import widgets/toasts
 import ../rules/census { Census }
 import ../rules/entry { Entry }
 import ../rules/example { example_tray, is_made_up }
-import ../rules/fragment { Fragment }
+import ../rules/fragment { Fragment, Name }
 import ../rules/measuring { Tolerance }
 import ../rules/tray { Refusal, Tray }
 
@@ -71,6 +71,15 @@ pub fn change_current(make_change: fn(edit Fragment) fails Refusal) -> ignorable
     make_change(edit fragment)
     changed.update(fragment)
   })
+}
+
+// A typed ware arrives as its field is left, which is after a press on the sheet has begun a drag.
+// So unlike other changes, this one lets the drag go on.
+pub fn set_ware(ware: Name) {
+  @store.read_again()
+  dragged = @draft.take()
+  change_current(fragment => fragment.ware = ware)
+  @draft = dragged.map(fragment => Fragment { ..fragment, ware })
 }
 
 // A new fragment is of the same ware as the open one, since a tray is often sorted by ware.

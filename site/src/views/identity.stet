@@ -28,8 +28,7 @@ view WareField(ware: Str) {
 
   fn keep(text: Str) {
     @typed = none
-    name = tidied(text) else return
-    desk.change_current(fragment => fragment.ware = name)
+    desk.set_ware(tidied(text) else return)
   }
 
   <label>
