@@ -44,6 +44,12 @@ test "a stray point is reported, with the error that it would take" {
   expect tab.has_text(css(".misses p"), "misses 4 of 4 points.")
 }
 
+test "a point that's far astray isn't met with an error that the page won't take" {
+  tab = open_tray([("A1", "Haji", spots([(50.0, 0.0), (0.0, 70.0), (-50.0, 0.0), (0.0, -70.0)]))])
+  expect tab.texts(css(".diameter .note"))
+    == ["No circle stays within ±0.50 mm of every point. Look for a stray point."]
+}
+
 // The circles that fit run from 101.06 - 1 to 99.08 + 1, and no tenth is between those.
 test "a rim whose band is under 0.1 mm wide is measured and counted" {
   tab = open_tray([
