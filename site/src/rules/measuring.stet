@@ -10,6 +10,11 @@ pub type Tolerance = Decimal(2) where 0.05 <= it <= 5.0, "must be from 0.05 to 5
 
 pub fn in_mm(error: Tolerance) -> F64 { F64(error.units) / 100.0 }
 
+// A measuring error that covers this miss with a little to spare, if one that large can be set.
+pub fn error_for(miss: F64) -> Tolerance? {
+  Tolerance.units(try ((miss + 0.01) * 100.0).ceil().to_int(5, 500))
+}
+
 // A fragment that's under this many measuring errors across is just a smudge of points.
 const least_span = 8.0
 
@@ -46,15 +51,15 @@ fn bound(points: [Point], error: F64) -> Measurement {
   }
 
   best = fitting.closest(points)
-  scattered = Reason.scattered(max(best.worst_miss(points), error + 0.01))
-  loosest = fitting.widest(points, error) else fail scattered
+  miss = best.worst_miss(points)
+  loosest = fitting.widest(points, error) else fail Reason.scattered(miss)
   tightest = fitting.narrowest(points, error)
   (:circle(closest), :circle(widest), some(narrowest)) =
     (best, loosest, tightest) else fail Reason.too_straight(tightest, loosest)
   if widest.diameter() > to_float(widest_rim) { fail Reason.too_straight(tightest, loosest) }
 
   // A best fit that only just fits has no room to spare but what's allowed for rounding.
-  (miss, allowed) = (best.worst_miss(points), error + 2.0 * fitting.slack)
+  allowed = error + 2.0 * fitting.slack
   if not [narrowest, widest].all(end => is_joined(closest, miss, end, allowed)) {
     fail Reason.ambiguous
   }

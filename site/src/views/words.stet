@@ -2,7 +2,7 @@
 import ../rules/census { Census }
 import ../rules/entry { Entry }
 import ../rules/lengths { Band, Percent, to_float, widest_rim }
-import ../rules/measuring { Reason, Tolerance }
+import ../rules/measuring { Reason, Tolerance, error_for }
 
 pub fn band_text(band: Band) -> Text {
   if band.low == band.high { "{band.low} mm" } else { "{band.low}–{band.high} mm" }
@@ -27,8 +27,8 @@ pub fn reason_text(reason: Reason, error: Tolerance) -> Text {
       "It's too short or too straight: at ±{error} mm, a rim wider than any pot's would fit.{least}"
     }
     :scattered(needed) => {
-      "No circle stays within ±{error} mm of every point. Look for a stray point, or allow"
-        + " ±{(((needed + 0.01) * 100.0).ceil() / 100.0).to_fixed(2)} mm."
+      advice = error_for(needed).map(enough => ", or allow ±{enough} mm") else ""
+      "No circle stays within ±{error} mm of every point. Look for a stray point{advice}."
     }
     :ambiguous =>
       "Its points are too bunched to trace a single arc. Add some between them, or further along."
