@@ -139,3 +139,11 @@ test "however the example is edited, the page says that it's there, and removes 
   expect saved_tray(tab).fragments.size == own and not tab.has_text(css("body"), "made-up")
   expect saved_tray(tab).fragments.all(fragment => fragment.spots.size <= 1)
 }
+
+test "a fragment can be added to a file's tray that has used up its ids" {
+  tab = open_bowl()
+  open_file(tab, "tray.json", `{"next_id":9223372036854775807}`)
+  tab.click("New fragment")
+  tab.reload()
+  expect tab.is_visible("1 fragment")
+}
