@@ -75,3 +75,16 @@ test "a tray is saved as it always has been" {
   text = `{"error":0.25,"fragments":[{"id":4,"label":"A","ware":"Sue","spots":[{"x":1.25,"y":-3.00}]}],"next_id":7}`
   expect json.encode(json.decode<Tray>(text)) == text
 }
+
+test "a saved tray can be added to whatever its ids, and still opens" (ids: Set<u8>) {
+  var fragments = List<Fragment>()
+  for id in ids {
+    fragments.push(Fragment { id: Int(id), label: "{id}", ware: "Sue" })
+  }
+
+  var tray =
+    SavedTray { fragments, next_id: each(256, Int.max_value() - 2, Int.max_value()) }.open()
+  for _ in 0..5 { _ = tray.add(tray.next_label(), "Haji") }
+  expect Set.of(tray.fragments.map(fragment => fragment.id)).size == ids.size + 5
+  expect json.try_decode<Tray>(json.encode(tray)) == tray
+}
