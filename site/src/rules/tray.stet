@@ -65,9 +65,23 @@ pub fn Tray.add(edit self, label: Name, ware: Name, spots: [Spot] = []) -> Int {
   if @fragments.size == most_fragments { fail Refusal.tray_is_full }
   if spots.size > most_points { fail Refusal.too_many_points }
   if @labeled(label) is not none { fail Refusal.label_is_taken(label) }
-  @fragments.push(Fragment { id: @next_id, label, ware, spots })
-  @next_id += 1
-  @next_id - 1
+  id = @unused_id()
+  @next_id = max(@next_id, id + 1)
+  @fragments.push(Fragment { id, label, ware, spots })
+  id
+}
+
+// A file that's edited by hand can have used up the ids. A full tray still leaves a small one free.
+fn Tray.unused_id(self) -> Int {
+  claim result < Int.max_value()
+  claim every fragment in @fragments { fragment.id != result }
+
+  if @next_id < Int.max_value() { return @next_id }
+  for id in 0..=most_fragments {
+    if @fragments.all(fragment => fragment.id != id) { return id }
+  }
+
+  panic("there are more ids than fragments")
 }
 
 // Puts a fragment in place of the one that has its id, if that's still here.
