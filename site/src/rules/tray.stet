@@ -91,6 +91,11 @@ pub fn Tray.update(edit self, fragment: Fragment) {
     @fragments[at] == if succeeds and other.id == fragment.id { fragment } else { other }
   }
 
+  // It's refused only for a label that another fragment has.
+  claim succeeds or any other in old @fragments {
+    other.id != fragment.id and name_key(other.label) == name_key(fragment.label)
+  }
+
   // Only a change of label can be refused, so a fragment's points can always be worked on.
   claim every other in old @fragments {
     if other.id == fragment.id and name_key(other.label) == name_key(fragment.label) { succeeds }
