@@ -3,12 +3,16 @@ import json
 import test_tabs { BrowserTab, css, open_blank_tab }
 import ./geometry/point { Point }
 import ./geometry/samples { Degrees, Diameter }
-import ./rules/fragment { Name, Spot }
+import ./rules/fragment { Fragment, Handles, Name, Spot }
 import ./rules/tray { Tray }
 
 pub fn open_tray(fragments: [(Name, Name, List<Spot>)]) -> BrowserTab {
   var tray = Tray()
   for (label, ware, spots) in fragments { _ = tray.add(label, ware, spots: spots) }
+  open_on(tray)
+}
+
+pub fn open_on(tray: Tray) -> BrowserTab {
   tab = open_blank_tab()
   tab.store(:local, "tray", json.encode(tray))
   tab.visit("/")
@@ -27,6 +31,23 @@ pub const bowl: List<Spot> = [
 ]
 
 pub fn open_bowl() -> BrowserTab { open_tray([("A1", "Haji", bowl)]) }
+
+// The two breaks and the middle of 300 degrees of a rim of 100 mm.
+pub const horseshoe: List<Spot> = [
+  Spot { x: 25.0, y: -43.3 },
+  Spot { x: 0.0, y: 50.0 },
+  Spot { x: -25.0, y: -43.3 },
+]
+
+// A is the horseshoe, with its arc set on its points. B is 120 degrees of a rim of the same size.
+pub fn horseshoe_tray() -> Tray {
+  var tray = Tray()
+  _ = tray.add("A", "Haji", spots: horseshoe)
+  _ = tray.add("B", "Haji", spots: spots([(-43.3, 25.0), (0.0, 50.0), (43.3, 25.0)]))
+  handles = Handles { start: horseshoe[0], middle: horseshoe[1], end: horseshoe[2] }
+  tray.update(Fragment { ..tray.fragments[0], handles })
+  tray
+}
 
 // The numbers in an attribute, such as a path or a transform.
 pub fn numbers(tab: BrowserTab, selector: Str, attribute: Str) -> List<F64> {
