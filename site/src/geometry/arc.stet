@@ -7,24 +7,59 @@ pub data Arc { start: Point, middle: Point, end: Point }
 
 pub type Handle = start | middle | end
 
-// The stretch of a curve that the points cover, in whatever order they were taken.
-pub fn Arc.along(curve: Curve, points: [Point]) -> Arc {
+// The stretch of a curve that the points cover, in whatever order they were taken. On a circle,
+// that's all but one of the gaps between them, and `guide` shows which.
+pub fn Arc.along(curve: Curve, points: [Point], guide: Arc? = none) -> Arc {
   match curve {
-    :circle(circle) => round_circle(circle, points)
+    :circle(circle) => round_circle(circle, points, guide)
     :line(line) => down_line(line, points)
   }
 }
 
-// The widest gap between two points is taken to be the part of the rim that's lost.
-fn round_circle(circle: Circle, points: [Point]) -> Arc {
-  angles = points.map(point => (point - circle.center).angle()).sorted()
-  var (from, to) = (angles[angles.size - 1], angles[0])
-  for at in 1..angles.size {
-    sweep = tau - (angles[at] - angles[at - 1])
-    if sweep < from - to { (from, to) = (angles[at - 1], angles[at - 1] - sweep) }
+// Part of a circle, which runs counterclockwise from an angle. Both are in radians.
+data Span { from: F64, width: F64 }
+
+// Handles are kept to a hundredth of a millimeter, so they can't tell closer lengths apart.
+const tie_mm = 0.01
+
+// The part of the rim that's lost is the gap that the guide leaves most uncovered. Of gaps that
+// tie, as they all do if there's no guide, it's the widest.
+fn round_circle(circle: Circle, points: [Point], guide: Arc?) -> Arc {
+  var gaps = gaps_between(points.map(point => circle.angle_of(point)).sorted())
+  if guide?.left_uncovered(circle) is some(bare) {
+    most = gaps.map(gap => gap.overlap(bare)).max() else panic("there's a gap after each point")
+    gaps.retain(gap => (most - gap.overlap(bare)) * circle.radius <= tie_mm)
   }
 
+  lost = gaps.max_by(gap => gap.width) else panic("the most uncovered gap is kept")
+  (from, to) = (lost.from, lost.from - (tau - lost.width))
   Arc { start: circle.at(from), middle: circle.at((from + to) / 2.0), end: circle.at(to) }
+}
+
+fn gaps_between(angles: [F64]) -> List<Span> {
+  (first, last) = (angles[0], angles[angles.size - 1])
+  var gaps: List<Span> = [Span { from: last, width: tau - (last - first) }]
+  for at in 1..angles.size {
+    gaps.push(Span { from: angles[at - 1], width: angles[at] - angles[at - 1] })
+  }
+
+  gaps
+}
+
+// The other span may start inside this one, come round into it from behind, or do both.
+fn Span.overlap(self, other: Span) -> F64 {
+  ahead = (other.from - @from).floor_mod(tau)
+  [ahead, ahead - tau].sum(start => max(0.0, min(@width, start + other.width) - max(0.0, start)))
+}
+
+// The part of a circle that this arc doesn't cover, as seen from that circle's center. It's none if
+// the arc's own circle doesn't go round that center. The arc then covers under half a turn, and all
+// the points that it fits are on that side too, so the widest gap is the one that's lost.
+fn Arc.left_uncovered(self, circle: Circle) -> Span? {
+  if @curve() is :line(_) or @offset(circle.center) >= 0.0 { return none }
+  (from, to) = if @turn() > 0.0 { (@end, @start) } else { (@start, @end) }
+  width = (circle.angle_of(to) - circle.angle_of(from)).floor_mod(tau)
+  Span { from: circle.angle_of(from), width }
 }
 
 fn down_line(line: Line, points: [Point]) -> Arc {

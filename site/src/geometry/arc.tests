@@ -43,3 +43,32 @@ test "an arc stays on its circle, and ends at its last handle" {
     expect arc.fraction_of(outside).is_near(fraction, 1e-6)
   }
 }
+
+fn guide_through(pairs: [(F64, F64)]) -> Arc {
+  handles = points_at(pairs)
+  Arc { start: handles[0], middle: handles[1], end: handles[2] }
+}
+
+// The guide leaves as much uncovered on each side of the top point, until its end is nudged.
+test "of two gaps that are as uncovered as each other, the wider is lost" {
+  (x, start_x) = each((30.0, 0.0), (30.1, 50.0))
+  points = points_at([(50.0, 0.0), (0.0, 50.0), (-30.0, -40.0)])
+  guide = guide_through([(-30.0, 40.0), (0.0, -50.0), (x, 40.0)])
+  expect Arc.along(rim, points, guide: guide).start.x.is_near(start_x, 1e-6)
+}
+
+// The points are on a circle of 90 m, and each of these guides is within 1 mm of them.
+test "no guide sends a nearly straight fragment the long way round its best fit" {
+  points = points_at([(-30.0, 0.0), (0.0, 0.01), (30.0, 0.0)])
+  best = Arc { start: points[0], middle: points[1], end: points[2] }.curve()
+  guide = guide_through(
+    each(
+      [(-30.0, 0.0), (0.0, 0.0), (30.0, 0.0)],
+      [(-30.0, 0.0), (0.0, -0.6), (30.0, 0.0)],
+      [(0.0, 0.6), (-30.0, 0.0), (30.0, 0.0)],
+      [(0.0, -0.6), (30.0, 0.0), (-30.0, 0.0)],
+    )
+  )
+
+  expect Arc.along(best, points, guide: guide).length().is_near(60.0, 0.01)
+}

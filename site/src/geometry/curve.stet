@@ -10,6 +10,7 @@ pub type Curve = circle(Circle) | line(Line)
 
 pub fn Circle.diameter(self) -> F64 { 2.0 * @radius }
 pub fn Circle.at(self, angle: F64) -> Point { @center + Point.toward(angle) * @radius }
+pub fn Circle.angle_of(self, point: Point) -> F64 { (point - @center).angle() }
 
 // How far a point is from the curve. It's positive outside a circle, and to the left of a line.
 pub fn Curve.offset(self, point: Point) -> F64 {

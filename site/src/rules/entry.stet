@@ -1,9 +1,9 @@
 // A fragment, and what its points were found to say.
-import ../geometry/fitting
+import ../geometry/arc { Arc }
 import ./fragment { Fragment, name_key }
 import ./grouping { Piece }
 import ./lengths { Diameter, Percent }
-import ./measuring { Finding, Measurement, Tolerance, in_mm, measure, rounded }
+import ./measuring { Finding, Measurement, Tolerance, best_arc, measure, rounded }
 
 pub type Entry {
   pub readonly fragment: Fragment,
@@ -25,20 +25,24 @@ pub type Entry {
 
 pub fn Entry.new(fragment: Fragment, error: Tolerance) -> Entry {
   claim result.fragment == fragment and result.error == error
-  claim identical(result.finding, measure(fragment.points(), error))
+  claim identical(result.finding, measure(fragment.points(), error, guide: fragment.guide(error)))
 
-  finding = measure(fragment.points(), error)
+  guide = fragment.guide(error)
+  finding = measure(fragment.points(), error, guide: guide)
   :measured(found) = finding else return Entry { fragment, error, finding, piece: none }
   piece = Piece {
     id: fragment.id,
     ware: name_key(fragment.ware),
     band: found.band,
     length: found.length,
-    reading: reading(fragment, error, found),
+    reading: reading(guide, found),
   }
 
   Entry { fragment, error, finding, piece }
 }
+
+// The stretch of the best fit that survives. Its length is the fragment's, so it's the one to draw.
+pub fn Entry.rim(self) -> Arc? { best_arc(@fragment.points(), guide: @fragment.guide(@error)) }
 
 // How much of a rim of its recorded diameter the fragment is. An undetermined one has no share.
 pub fn Entry.share(self) -> Percent? {
@@ -65,13 +69,18 @@ pub proof fn ware_leaves_the_share_alone(before: Fragment, after: Fragment, erro
   claim Entry(before, error).share() == Entry(after, error).share()
 }
 
+// Moving the arc never changes a band, or whether a fragment is measurable.
+pub proof fn the_arc_leaves_the_band_alone(before: Fragment, after: Fragment, error: Tolerance) {
+  require after == Fragment { ..before, handles: after.handles }
+  require Entry(before, error) returns _ and Entry(after, error) returns _
+
+  claim (Entry(before, error).piece is none) == (Entry(after, error).piece is none)
+  claim Entry(before, error).piece?.band == Entry(after, error).piece?.band
+}
+
 // The diameter to record. It's that of the arc that was set by hand if that fits, and otherwise the
 // best fit's.
-fn reading(fragment: Fragment, error: Tolerance, found: Measurement) -> Diameter {
-  circle = match fragment.own_arc()?.curve() {
-    some(:circle(own)) if fitting.fits(:circle(own), fragment.points(), in_mm(error)) => own
-    else => found.closest
-  }
-
+fn reading(guide: Arc?, found: Measurement) -> Diameter {
+  circle = if guide?.curve() is some(:circle(own)) { own } else { found.closest }
   found.band.nearest(rounded(circle.diameter()))
 }

@@ -6,7 +6,8 @@ import ./lengths { to_float }
 
 fn on_sheet(point: Point) -> Spot { Spot.near(point) else panic("this is on the sheet") }
 
-// A wrong gap would cost a fragment up to half of its length. Its points' errors cost far less.
+// A wrong gap would cost a fragment up to half of its length. Its points' errors cost it under
+// 5%, or for a crumb, the 0.5 mm that each of its ends may be off.
 test "a fragment whose arc runs from break to break has its true length, however few its points" (
   sherd: Sherd,
   is_reversed: Bool,
@@ -21,7 +22,9 @@ test "a fragment whose arc runs from break to break has its true length, however
   expect piece?.band == Entry(plain, 0.5).piece?.band
 
   length = F64(sherd.diameter) / 2.0 * F64(sherd.degrees).to_radians()
-  if piece is some(found) { expect to_float(found.length).is_near(length, length * 0.05) }
+  if piece is some(found) {
+    expect to_float(found.length).is_near(length, max(length * 0.05, 1.0))
+  }
 }
 
 type Place = Int where 0 <= it < 36
@@ -81,4 +84,22 @@ test "what's lost is the gap that the arc leaves most uncovered, or the wider of
   }
 
   expect bare > 0 and to_float(piece.length).is_near(65.0 * tau - F64(width) / 1000.0, 0.1)
+}
+
+type Cell = Int where -4 <= it <= 4
+
+// At a large error, arcs that are nothing like the best fit are within it.
+test "whatever the points and the arc, the clay can be drawn, and is as long as the Register says" (
+  cells: [(Cell, Cell); 7],
+) {
+  spots = cells.map(((x, y)) => on_sheet(Point { x: F64(x) * 10.0, y: F64(y) * 5.0 }))
+  handles = Handles { start: spots[0], middle: spots[1], end: spots[2] }
+  (from, to) = each((0, 3), (1, 5), (4, 7))
+  fragment = Fragment { id: 1, label: "A", ware: "Haji", spots: spots[from..to], handles }
+  entry = Entry(fragment, each(0.5, 5.0))
+  rim = entry.rim() else return
+
+  // An arc of 7 m can send it the long way round a best fit that's up to twice as wide as its own.
+  expect 0.0 < rim.length() < 28_000.0 and rim.at(0.3).length().is_finite()
+  if entry.piece is some(piece) { expect to_float(piece.length).is_near(rim.length(), 0.051) }
 }

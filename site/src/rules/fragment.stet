@@ -2,8 +2,9 @@
 import json { Json }
 import unicode
 import ../geometry/arc { Arc, Handle }
+import ../geometry/fitting
 import ../geometry/point { Point }
-import ./measuring
+import ./measuring { Tolerance, in_mm }
 import ./tray { Refusal }
 
 pub const most_points = 200
@@ -51,6 +52,13 @@ pub fn Fragment.points(self) -> List<Point> {
 }
 
 pub fn Fragment.own_arc(self) -> Arc? { (try @handles).arc() }
+
+// The arc that was set by hand, if it's within error of all the points. Only then does it have a
+// say in the diameter that's recorded, and in which part of the rim is lost.
+pub fn Fragment.guide(self, error: Tolerance) -> Arc? {
+  own = try @own_arc()
+  if fitting.fits(own.curve(), @points(), in_mm(error)) { own } else { none }
+}
 
 // The arc that's shown. A fragment that has too few points for a best fit has none at all.
 pub fn Fragment.arc(self) -> Arc? {

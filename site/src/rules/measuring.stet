@@ -35,16 +35,17 @@ pub type Reason =
 
 pub type Finding = measured(Measurement) | undetermined(Reason)
 
-pub fn measure(points: [Point], tolerance: Tolerance) -> Finding {
-  :measured(bound(points, in_mm(tolerance)) catch reason { return :undetermined(reason) })
+// `guide` is an arc that was set by hand, and fits. It only shows which part of the rim is lost.
+pub fn measure(points: [Point], tolerance: Tolerance, guide: Arc? = none) -> Finding {
+  :measured(bound(points, in_mm(tolerance), guide) catch reason { return :undetermined(reason) })
 }
 
 // The arc that misses the points by least. It takes three points to have one.
-pub fn best_arc(points: [Point]) -> Arc? {
-  if has_three(points) { Arc.along(fitting.closest(points), points) } else { none }
+pub fn best_arc(points: [Point], guide: Arc? = none) -> Arc? {
+  if has_three(points) { Arc.along(fitting.closest(points), points, guide: guide) } else { none }
 }
 
-fn bound(points: [Point], error: F64) -> Measurement {
+fn bound(points: [Point], error: F64, guide: Arc?) -> Measurement {
   if not has_three(points) { fail Reason.too_few }
   if points.all(a => points.all(b => a.distance_to(b) < least_span * error)) {
     fail Reason.too_short
@@ -65,7 +66,7 @@ fn bound(points: [Point], error: F64) -> Measurement {
   }
 
   band = band_between(narrowest, widest)
-  length = min(rounded(Arc.along(best, points).length()), circumference(band.high))
+  length = min(rounded(Arc.along(best, points, guide: guide).length()), circumference(band.high))
   Measurement { band, length, closest, narrowest, widest }
 }
 

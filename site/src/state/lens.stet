@@ -4,7 +4,6 @@ import ../drawing/camera { Camera, Frame, trace_arc }
 import ../drawing/clay
 import ../geometry/point { Point }
 import ../rules/entry { Entry }
-import ../rules/measuring { best_arc }
 import ./desk
 import ./scan
 
@@ -72,7 +71,7 @@ task follow_window {
 
 fn framed(entry: Entry?, wanted: Framing, within: Frame) -> Camera {
   var points = entry?.fragment.points() else []
-  rim = best_arc(points) else return Camera.framing(points, within, 40.0, least: blank_span())
+  rim = entry?.rim() else return Camera.framing(points, within, 40.0, least: blank_span())
 
   if wanted == :rim and entry?.finding is some(:measured(found)) {
     for circle in [found.narrowest, found.widest] {

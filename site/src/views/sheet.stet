@@ -7,7 +7,7 @@ import ../geometry/fitting
 import ../geometry/point { Point }
 import ../rules/entry { Entry }
 import ../rules/fragment { Grip }
-import ../rules/measuring { best_arc, in_mm }
+import ../rules/measuring { in_mm }
 import ../state/hand
 import ../state/lens
 import ../state/scan
@@ -35,7 +35,7 @@ pub view Sheet(entry: Entry, arc: Arc?) {
       on.keydown={hand.press_key(event)}
     >
       <Paper camera={lens.camera} frame={lens.frame}/>
-      if scan.laid is none and best_arc(@points) is some(rim) {
+      if scan.laid is none and entry.rim() is some(rim) {
         <g class="body"><Sherd rim={rim} id={entry.fragment.id} camera={lens.camera}/></g>
       }
       <AllowedCircles entry={entry}/>

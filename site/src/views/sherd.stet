@@ -11,13 +11,14 @@ pub view Sherd(rim: Arc, id: Int, camera: Camera) {
 
 const thumbnail = Frame { width: 64.0, height: 44.0 }
 
-pub view Thumbnail(fragment: Fragment) {
+// This doesn't take the whole Entry, or sliding the measuring error would redraw every one.
+pub view Thumbnail(fragment: Fragment, guide: Arc?) {
   <svg
     class="thumbnail clay-{Clay.of(fragment.ware).name}"
     viewBox="0 0 {thumbnail.width} {thumbnail.height}"
     aria-hidden="true"
   >
-    if best_arc(fragment.points()) is some(rim) {
+    if best_arc(fragment.points(), guide: guide) is some(rim) {
       camera = Camera.framing(clay.outline(rim, fragment.id), thumbnail, 3.0, least: 55.0)
       <Sherd rim={rim} id={fragment.id} camera={camera}/>
     } else {

@@ -85,3 +85,18 @@ test "the sheet is framed round the clay that's drawn" {
   expect (xs[0] + xs[xs.size - 1]).is_near(720.0, 0.5)
   expect (ys[0] + ys[ys.size - 1]).is_near(450.0, 0.5)
 }
+
+test "an undetermined fragment is drawn as its arc says too, even round a circle of nearly 3 m" {
+  var tray = Tray().with_error(5.0)
+  _ = tray.add("A", "Haji", spots: spots([(-40.0, 10.0), (0.0, 15.0), (10.0, 15.0), (40.0, 20.0)]))
+  at = spots([(30.0, 20.0), (-40.0, 10.0), (0.0, 15.0)])
+  tray.update(Fragment {
+    ..tray.fragments[0],
+    handles: Handles { start: at[0], middle: at[1], end: at[2] },
+  })
+
+  tab = open_on(tray)
+  drawn = outline(tab, "#sheet")
+  expect tab.texts(css(".figure")) == ["Undetermined"]
+  expect drawn.size > 180 and drawn.all(point => 0.0 < point.x < 720.0 and 0.0 < point.y < 450.0)
+}

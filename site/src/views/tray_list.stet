@@ -45,7 +45,7 @@ view Slot(entry: Entry, is_current: Bool) {
       aria-current={if is_current { "true" } else { "false" }}
       on.click={desk.choose(entry.fragment.id)}
     >
-      <Thumbnail fragment={entry.fragment}/>
+      <Thumbnail fragment={entry.fragment} guide={entry.fragment.guide(entry.error)}/>
       <span>
         <span class="name">
           <strong>{entry.fragment.label}</strong>" " <small>{entry.fragment.ware}</small>
