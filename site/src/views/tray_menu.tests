@@ -1,5 +1,5 @@
 import test_tabs { BrowserTab, css, open_blank_tab, open_tab }
-import ../helpers { bowl, open_bowl, saved_tray }
+import ../helpers { bowl, horseshoe_tray, open_bowl, open_on, saved_tray }
 
 with test_tabs
 
@@ -146,4 +146,64 @@ test "a fragment can be added to a file's tray that has used up its ids" {
   tab.click("New fragment")
   tab.reload()
   expect tab.is_visible("1 fragment")
+}
+
+// This is empty if nothing is being asked.
+fn question(tab: BrowserTab) -> Text { tab.texts(css("dialog .stake")).join("") }
+
+const both_would_go = "This replaces the whole tray, so your 2 fragments would go."
+
+test "opening the example asks first, and Escape leaves the tray, even after a reload" {
+  tab = open_on(horseshoe_tray())
+  pick(tab, "Open the example")
+  expect saved_tray(tab) == horseshoe_tray() and question(tab) == both_would_go
+  tab.press("escape")
+  expect question(tab) == "" and tab.is_disabled("Undo")
+  tab.reload()
+  expect tab.texts(css(".tray strong")) == ["A", "B"]
+}
+
+test "saving leaves the question open, and going ahead is one step to undo" {
+  tab = open_on(horseshoe_tray())
+  pick(tab, "Open the example")
+  expect question(tab) == both_would_go
+  tab.click("Save this tray to a file")
+  expect json.decode<Tray>(tab.downloads()[0].text()) == horseshoe_tray()
+  expect question(tab) == both_would_go
+  tab.click("Go ahead")
+  expect question(tab) == "" and tab.is_visible("18 fragments")
+  tab.click("Undo")
+  expect saved_tray(tab) == horseshoe_tray() and tab.is_disabled("Undo")
+}
+
+const rows_of_c = "C,Haji,1,2\n"
+const rows_of_b = "b,Haji,-30,0\nb,Haji,0,10\nb,Haji,30,0\n"
+
+test "a CSV that would change a fragment asks first, and names it" {
+  tab = open_on(horseshoe_tray())
+  open_file(tab, "other.csv", top + rows_of_b + rows_of_c)
+  expect saved_tray(tab) == horseshoe_tray()
+  expect question(tab) == "This would change 1 fragment of yours: B."
+  tab.click("Cancel")
+  expect question(tab) == "" and saved_tray(tab) == horseshoe_tray()
+
+  open_file(tab, "other.csv", top + rows_of_b + rows_of_c)
+  tab.click("Go ahead")
+  expect tab.texts(css(".tray strong")) == ["A", "B", "C"]
+  expect saved_tray(tab).fragments[1].spots == bowl
+    and tab.is_visible("Added 1 fragment, and updated 1.")
+}
+
+test "a CSV that only adds asks nothing, and nor does a file that's refused" {
+  tab = open_on(horseshoe_tray())
+  (text, labels) = each(
+    (top + rows_of_c, "ABC"),
+    (top + rows_of_b + "C,Haji,one,2\n", "AB"),
+    (top + rows_of_b + rows_of_c.repeat(201), "AB"),
+    (Text(`{"fragments":3}`), "AB"),
+  )
+
+  open_file(tab, "other.csv", text)
+  expect question(tab) == "" and tab.texts(css(".tray strong")).join("") == labels
+  expect saved_tray(tab).fragments[..2] == horseshoe_tray().fragments
 }
