@@ -207,3 +207,43 @@ test "a CSV that only adds asks nothing, and nor does a file that's refused" {
   expect question(tab) == "" and tab.texts(css(".tray strong")).join("") == labels
   expect saved_tray(tab).fragments[..2] == horseshoe_tray().fragments
 }
+
+// These replace the tray, change B's points, change its ware, and plot a fragment that's blank.
+const files: List<Text> = [
+  clashing,
+  top + rows_of_b + rows_of_c,
+  top + "B,Sue,,",
+  top + "B2,Haji,1,2",
+]
+
+// The menu's items are read from the page, so one that's added later is tried too.
+test "no file and nothing in the menu changes her fragments unasked, and canceling keeps her steps" {
+  set_time_limit(120s)
+  var start = each(Tray(), example_tray())
+  for fragment in horseshoe_tray().fragments {
+    _ = start.add(fragment.label, fragment.ware, spots: fragment.spots)
+  }
+
+  tab = open_on(start)
+  for _ in 0..2 { tab.click("New fragment") }
+  ahead = saved_tray(tab)
+  tab.click("Undo")
+  present = saved_tray(tab)
+
+  tab.click("Tray")
+  ways = tab.texts(css("[role=menuitem]")) + files
+  tab.press("escape")
+  expect ways.size >= 8
+  for at, way in ways {
+    if files.has(way) { open_file(tab, "file {at}", way) } else { pick(tab, way) }
+    expect saved_tray(tab) == present
+    if question(tab) == "" { continue }
+    if at % 2 == 0 { tab.press("escape") } else { tab.click("Cancel") }
+    expect question(tab) == "" and saved_tray(tab) == present
+  }
+
+  tab.click("Redo")
+  expect saved_tray(tab) == ahead
+  for _ in 0..2 { tab.click("Undo") }
+  expect saved_tray(tab) == start and tab.is_disabled("Undo")
+}
