@@ -5,10 +5,11 @@ import widgets/toasts
 import widgets/tooltips
 import ./state/desk
 import ./state/hand
+import ./state/opener
 import ./state/screen { Screen }
 import ./views/error_field { ErrorField }
 import ./views/register_table { RegisterTable }
-import ./views/tray_menu { TrayMenu }
+import ./views/tray_menu { OpeningQuestion, TrayMenu }
 import ./views/vessels { Vessels }
 import ./views/words { count_text }
 import ./views/workshop { Workshop }
@@ -52,6 +53,7 @@ view Page() {
         }
       </tabs.Panel>
     </main>
+    if opener.question is some(question) { <OpeningQuestion question={question}/> }
     <toasts.ToastList/>
     <tooltips.Tooltips/>
   </div>

@@ -9,7 +9,7 @@ import ../rules/fragment { Fragment, Name }
 import ../rules/measuring { Tolerance }
 import ../rules/tray { Refusal, Tray }
 
-live first_tray = example_tray()
+pub live first_tray = example_tray()
 
 live store = storage.slot("tray", @first_tray, on.outside_change: forget_steps())
 

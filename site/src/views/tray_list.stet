@@ -2,8 +2,8 @@
 import icons { Icon }
 import ../rules/entry { Entry }
 import ../state/desk
+import ../state/opener
 import ./sherd { Thumbnail }
-import ./tray_menu { start_empty }
 import ./words { finding_text }
 
 pub view TrayList() {
@@ -31,7 +31,7 @@ pub view TrayList() {
     if desk.is_example {
       <p class="muted">
         "These are made up. "
-        <button class="link" on.click={start_empty()}>"Start your own"</button>
+        <button class="link" on.click={opener.open(:empty)}>"Start your own"</button>
       </p>
     }
   </section>

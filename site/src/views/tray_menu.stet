@@ -3,13 +3,13 @@ import browser
 import icons { Icon }
 import json
 import uploads
+import widgets/dialog
 import widgets/menus { Menu, MenuItem }
 import widgets/toasts
-import ../rules/example { example_tray }
 import ../rules/points_file
-import ../rules/tray { SavedTray, Tray }
+import ../rules/tray { SavedTray }
 import ../state/desk
-import ../state/lens
+import ../state/opener { Question, some_labels }
 
 const largest_file = 8_000_000
 
@@ -26,27 +26,52 @@ pub view TrayMenu() {
   </uploads.FileButton>
   <Menu class="ghost">
     view label() { "Tray" <Icon name={icons.chevron_down}/> }
-    <MenuItem on.click={download("tray.json", "application/json", json.encode(desk.tray))}>
-      "Save to a file"
-    </MenuItem>
+    <MenuItem on.click={save_tray()}>"Save to a file"</MenuItem>
     <MenuItem on.click={download("points.csv", "text/csv", points_file.write(desk.tray))}>
       "Download the points as CSV"
     </MenuItem>
-    <MenuItem on.click={start_empty()}>"Start an empty tray"</MenuItem>
-    <MenuItem on.click={switch_to(example_tray(), "Opened the example.")}>
-      "Open the example"
-    </MenuItem>
+    <MenuItem on.click={opener.open(:empty)}>"Start an empty tray"</MenuItem>
+    <MenuItem on.click={opener.open(:example)}>"Open the example"</MenuItem>
   </Menu>
 }
 
-pub fn start_empty() {
-  switch_to(Tray().with_error(desk.tray.error), "Started an empty tray.")
+pub view OpeningQuestion(question: Question) {
+  live fragments = question.at_stake.size.with_noun("fragment", "fragments")
+
+  <dialog.AlertDialog
+    class="confirm"
+    aria-labelledby="opening-title"
+    aria-describedby="opening-stake"
+    on.close={opener.cancel()}
+  >
+    <h2 id="opening-title">
+      match question.opening {
+        :empty => "Start an empty tray?"
+        :example => "Open the example?"
+        :saved(name, _) | :points(name, _) => "Open {name}?"
+      }
+    </h2>
+    if question.is_asked_again {
+      <p class="alert warning" role="alert">"The tray has changed since you were asked."</p>
+    }
+    <p id="opening-stake" class="stake">
+      if question.opening is :points(_, _) {
+        "This would change {@fragments} of yours: {some_labels(question.at_stake)}."
+      } else {
+        "This replaces the whole tray, so your {@fragments} would go."
+      }
+    </p>
+    <p class="muted">"You can undo it, but not after a reload."</p>
+    <div class="confirm-buttons">
+      <button on.click={save_tray()}>"Save this tray to a file"</button>
+      <button autofocus on.click={opener.cancel()}>"Cancel"</button>
+      <button class="danger" on.click={opener.go_ahead()}>"Go ahead"</button>
+    </div>
+  </dialog.AlertDialog>
 }
 
-fn switch_to(tray: Tray, news: Str) {
-  desk.change(changed => changed = copy tray)
-  lens.unpin()
-  toasts.show("{news} Undo brings back the last one.")
+fn save_tray() {
+  download("tray.json", "application/json", json.encode(desk.tray))
 }
 
 fn download(name: Str, content_type: Str, text: Str) {
@@ -74,24 +99,12 @@ fn open_saved(name: Str, text: Str) {
     return refuse(name, "It isn't a saved tray.")
   }
 
-  tray = saved.open()
-  switch_to(tray, "Opened the tray in {name}.")
-  relabeled = tray.fragments.filter(fragment => not saved.fragments.has(fragment))
-  if not relabeled.is_empty() {
-    labels = relabeled.first_items(5).map(fragment => fragment.label).join(", ")
-    more = if relabeled.size > 5 { " and {relabeled.size - 5} more" } else { "" }
-    toasts.show("A label that was used twice has been numbered: {labels}{more}.", duration: 12s)
-  }
+  opener.open(:saved(name, saved))
 }
 
 fn open_points(name: Str, text: Str) {
   listed = points_file.read(text) catch problem { return refuse(name, "{problem}") }
-  known = listed.count(item => desk.tray.labeled(item.label) is not none)
-  if not desk.change(changed => points_file.merge(edit changed, listed)) { return }
-  lens.unpin()
-  toasts.show(
-    "Added {(listed.size - known).with_noun("fragment", "fragments")}, and updated {known}."
-  )
+  opener.open(:points(name, listed))
 }
 
 fn refuse(name: Str, reason: Str) {

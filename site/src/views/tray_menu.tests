@@ -1,5 +1,7 @@
 import test_tabs { BrowserTab, css, open_blank_tab, open_tab }
-import ../helpers { bowl, horseshoe_tray, open_bowl, open_on, saved_tray }
+import ../rules/example { example_tray }
+import ../rules/tray { Tray }
+import ../helpers { bowl, horseshoe, horseshoe_tray, open_bowl, open_on, open_tray, saved_tray }
 
 with test_tabs
 
@@ -22,6 +24,7 @@ test "a tray that's saved to a file comes back whole, with its arcs and its erro
   before = saved_tray(tab)
   pick(tab, "Save to a file")
   pick(tab, "Open the example")
+  tab.click("Go ahead")
   expect tab.is_visible("18 fragments")
   open_file(tab, "tray.json", tab.downloads()[0].body)
   expect saved_tray(tab) == before
@@ -41,6 +44,7 @@ fn expect_both_can_be_worked_on(tab: BrowserTab) {
 test "a file that has one label twice opens, and says which fragment was relabeled" {
   tab = open_bowl()
   open_file(tab, "tray.json", clashing)
+  tab.click("Go ahead")
   expect tab.is_visible("A label that was used twice has been numbered: a (2).")
   expect_both_can_be_worked_on(tab)
 }
@@ -49,6 +53,7 @@ test "a full tray whose labels are all the same opens" {
   fragments = List.filled_by(500, id => "\{\"id\":{id},\"label\":\"甕\",\"ware\":\"Sue\"}")
   tab = open_bowl()
   open_file(tab, "tray.json", `{"next_id":500,"fragments":[` + fragments.join(",") + "]}")
+  tab.click("Go ahead")
   expect tab.has_text(css(".toast", showing: "used twice"), "甕 (5), 甕 (6) and 494 more.")
   expect saved_tray(tab).fragments.last()?.label == "甕 (500)"
 }
@@ -92,6 +97,7 @@ test "a file with a mistake in it changes nothing" {
 test "the example says that it's one, and emptying it can be undone" {
   tab = open_tab("/")
   tab.click("Start your own")
+  expect question(tab) == ""
   expect tab.is_visible("The tray is empty") and not tab.is_visible("Start your own")
   tab.click("Undo")
   expect tab.is_visible("18 fragments")
@@ -143,6 +149,7 @@ test "however the example is edited, the page says that it's there, and removes 
 test "a fragment can be added to a file's tray that has used up its ids" {
   tab = open_bowl()
   open_file(tab, "tray.json", `{"next_id":9223372036854775807}`)
+  tab.click("Go ahead")
   tab.click("New fragment")
   tab.reload()
   expect tab.is_visible("1 fragment")
@@ -246,4 +253,69 @@ test "no file and nothing in the menu changes her fragments unasked, and canceli
   expect saved_tray(tab) == ahead
   for _ in 0..2 { tab.click("Undo") }
   expect saved_tray(tab) == start and tab.is_disabled("Undo")
+}
+
+test "only her own fragments are counted in a question, and the example's go unasked" {
+  tab = open_tab("/")
+  open_file(tab, "mine.csv", top + "SK12-01,Haji,1,2\n")
+  expect question(tab) == "" and saved_tray(tab).fragments[0].spots.size == 1
+  pick(tab, "Start an empty tray")
+  expect question(tab) == "This replaces the whole tray, so your 1 fragment would go."
+  tab.click("Go ahead")
+  expect tab.is_visible("The tray is empty")
+  pick(tab, "Open the example")
+  expect question(tab) == "" and tab.is_visible("18 fragments")
+}
+
+test "a question names five of the fragments that a CSV would change, and none that it wouldn't" {
+  (count, names) = each((5, "F1, F2, F3, F4, F5"), (7, "F1, F2, F3, F4, F5 and 2 more"))
+  tab = open_tray(List.filled_by(9, at => ("F{at}", "Haji", bowl)))
+  rows = List.filled_by(count, at => "f{at + 1},Sue,,\n").join("")
+  open_file(tab, "wares.csv", top + "F0,Haji,,\n" + rows + rows_of_c)
+  expect question(tab) == "This would change {count} fragments of yours: {names}."
+}
+
+test "the keys go to Cancel first, can't undo behind the question, and come back to the menu" {
+  tab = open_bowl()
+  tab.click("New fragment")
+  pick(tab, "Start an empty tray")
+  expect tab.is_focused("Cancel")
+  tab.press("ctrl+z")
+  expect saved_tray(tab).fragments.size == 2
+  tab.press("enter")
+  expect question(tab) == "" and saved_tray(tab).fragments.size == 2 and tab.is_focused("Tray")
+}
+
+test "what another tab adds is asked about, even if it comes while the question is open" {
+  tab = open_bowl()
+  pick(tab, "Open the example")
+  tab.store(:local, "tray", json.encode(horseshoe_tray()), is_heard: each(true, false))
+  tab.click("Go ahead")
+  expect saved_tray(tab) == horseshoe_tray() and question(tab) == both_would_go
+  expect tab.is_visible("The tray has changed since you were asked.")
+  tab.click("Go ahead")
+  expect tab.is_visible("18 fragments")
+}
+
+test "a tab that hasn't yet heard of another's work still asks before replacing it" {
+  tab = open_tab("/")
+  tab.store(:local, "tray", json.encode(horseshoe_tray()), is_heard: false)
+  tab.click("Start your own")
+  expect saved_tray(tab) == horseshoe_tray() and question(tab) == both_would_go
+}
+
+test "going ahead with a CSV keeps what another tab has added meanwhile" {
+  tab = open_on(horseshoe_tray())
+  open_file(tab, "other.csv", top + rows_of_b)
+  other = open_tab("/")
+  other.click("New fragment")
+  tab.click("Go ahead")
+  expect saved_tray(tab).fragments.map(fragment => fragment.spots) == [horseshoe, bowl, []]
+}
+
+test "a question fits a phone, however long its names" {
+  tab = open_tray([("W".repeat(120), "Haji", bowl)])
+  tab.resize(375, 700)
+  open_file(tab, "W".repeat(60), top + "W".repeat(120) + ",Sue,,")
+  expect question(tab) != "" and not tab.overflows_horizontally(css("dialog"))
 }

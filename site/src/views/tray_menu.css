@@ -1,0 +1,2 @@
+h2, .stake { overflow-wrap: anywhere }
+.stake { color: var(--foreground) }
