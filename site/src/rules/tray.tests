@@ -28,6 +28,14 @@ test "a new label counts on from the last one, and skips any that are taken" {
   expect label_after(["甕"]) == "甕2"
 }
 
+test "a label that's typed in full width counts on, in the width of its last digit" {
+  expect label_after(["ＳＫ１２－０７"]) == "ＳＫ１２－０８"
+  expect label_after(["土坑３－９"]) == "土坑３－１０"
+  expect label_after(["P1２"]) == "P１３" and label_after(["P１2"]) == "P13"
+  expect label_after(["sk12-08", "ＳＫ１２－０７"]) == "ＳＫ１２－０９"
+  expect label_after(["P①"]) == "P①2" and label_after(["P①９"]) == "P①１０"
+}
+
 test "any label has a next one" (label: Name) { expect label_after([label]) != label }
 
 test "a full tray takes no more" {

@@ -91,3 +91,9 @@ test "work goes on when the browser's storage is full" {
   tab.click("New fragment")
   expect slots(tab).size == 3
 }
+
+test "New suggests the next label in full width after one that's in full width" {
+  tab = open_tray([("ＳＫ１２－０７", "Sue", bowl)])
+  tab.click("New fragment")
+  expect tab.value("Label") == "ＳＫ１２－０８"
+}
