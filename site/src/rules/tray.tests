@@ -36,6 +36,43 @@ test "a label that's typed in full width counts on, in the width of its last dig
   expect label_after(["P①"]) == "P①2" and label_after(["P①９"]) == "P①１０"
 }
 
+type Places = Int where 1 <= it <= 20
+
+// Each digit is in full width if its place, counting from the right, is one of these.
+fn written(number: Int, places: Places, wide: [Places]) -> Text {
+  digits = number.zero_pad(places).char_list()
+  var text = ""
+  for at, digit in digits {
+    is_wide = wide.any(place => place == digits.size - at)
+    text.push_char(
+      if is_wide {
+        "０１２３４５６７８９".char_list()[digit.to_digit(10) else 0]
+      } else {
+        digit
+      }
+    )
+  }
+
+  text
+}
+
+test "any closing number goes up by one, and keeps its zeros and its last digit's width" (
+  drawn: u32,
+  places: Places,
+  wide: List<Places>,
+) {
+  number = each(Int(drawn), Int(drawn) * 1000 + 999)
+  stem = each(Text(""), Text("SK12-"), Text("土坑３－"), Text("①"), "x".repeat(55))
+  all_wide = if wide.any(place => place == 1) {
+    List.filled_by(20, at => Places(at + 1))
+  } else {
+    []
+  }
+
+  expect label_after([stem + written(number, places, wide)])
+    == stem + written(number + 1, places, all_wide)
+}
+
 test "any label has a next one" (label: Name) { expect label_after([label]) != label }
 
 test "a full tray takes no more" {
