@@ -1,6 +1,6 @@
 // Everything that's saved: the fragments, and the error that they were measured with.
 import json { Json }
-import ./fragment { Fragment, Name, Spot, most_points, name_key }
+import ./fragment { Fragment, Name, Spot, in_usual_width, most_points, name_key }
 import ./measuring { Tolerance }
 
 pub const most_fragments = 500
@@ -120,15 +120,36 @@ pub fn Tray.remove(edit self, id: Int) {
 pub fn Tray.next_label(self) -> Name {
   claim every fragment in @fragments { name_key(fragment.label) != name_key(result) }
 
-  last = @fragments.last()?.label else "No. 0"
-  stem_size = (last.bytes.find_last_where(byte => not byte.is_digit()) else -1) + 1
-  (stem, digits) = (last.first_bytes(min(stem_size, 100)), last[stem_size..].first_bytes(9))
-  var number = (digits.to_int() else 1) + 1
-  loop {
-    label = "{stem}{number.zero_pad(digits.size)}"
-    if @labeled(label) is none { return label }
-    number += 1
-  }
+  var label = counted_on(@fragments.last()?.label else "No. 0")
+  while @labeled(label) is not none { label = counted_on(label) }
+  label
+}
+
+// The most bytes that a Name can have.
+const longest_name = 120
+
+// A label with no closing number is taken for the first. One that outgrows a name gives up the end
+// of its stem.
+fn counted_on(label: Str) -> Name {
+  chars = label.char_list()
+  stem = label.first_chars((chars.find_last_where(char => not is_digit(char)) else -1) + 1)
+  digits = in_usual_width(label[stem.size..])
+  var number = if digits.is_empty() { "2" } else { plus_one(digits) }
+  if chars.last() is some('０'..='９') { number = in_full_width(number) }
+  kept = number.last_bytes(longest_name)
+  "{stem.first_bytes(longest_name - kept.size)}{kept}"
+}
+
+fn is_digit(char: Char) -> Bool { char is '0'..='9' | '０'..='９' }
+
+// This works on the text, which keeps its leading zeros and may be too long for an Int.
+fn plus_one(digits: Str) -> Text {
+  at = digits.bytes.find_last_where(digit => digit != '9') else return "1" + "0".repeat(digits.size)
+  "{digits[..at]}{Char(digits[at] + 1)}{"0".repeat(digits.size - at - 1)}"
+}
+
+fn in_full_width(digits: Str) -> Text {
+  digits.bytes.map(digit => "０１２３４５６７８９".char_list()[digit - '0'].text()).join("")
 }
 
 // A tray as it's written down. It may have been edited by hand, so two of its labels may clash.

@@ -73,6 +73,14 @@ test "any closing number goes up by one, and keeps its zeros and its last digit'
     == stem + written(number + 1, places, all_wide)
 }
 
+test "a label is only cut short if its next number wouldn't fit" {
+  expect label_after(["甕".repeat(39) + "８"]) == "甕".repeat(39) + "９"
+  expect label_after(["甕".repeat(39) + "９"]) == "甕".repeat(38) + "１０"
+  expect label_after(["甕".repeat(40)]) == "甕".repeat(39) + "2"
+  expect label_after(["9".repeat(120)]) == "0".repeat(120)
+  expect label_after(["1".repeat(117) + "１"]) == "１".repeat(39) + "２"
+}
+
 test "any label has a next one" (label: Name) { expect label_after([label]) != label }
 
 test "a full tray takes no more" {
