@@ -143,3 +143,13 @@ test "the example's EVE is what its register's shares add up to" {
   tab.click("Vessels 6")
   expect shown_eve(tab) == "3.20"
 }
+
+test "what the EVE is can be read without a mouse" {
+  tab = open_mixed_tray()
+  tab.press_in("Measure", "right")
+  tab.press("enter")
+  expect shown_eve(tab) == "1.79"
+  expect tab.is_visible(
+    "The EVE, or estimated vessel equivalents, is the Register's shares added up."
+  )
+}
