@@ -56,3 +56,17 @@ test "nothing that's done at random breaks the page" {
   set_time_limit(120s)
   open_tab("/").run_random_steps(60)
 }
+
+// The pictures' tooltips can't take the focus, but they repeat a label or a band from the tray's
+// list.
+test "nothing is said only in a tooltip that the keyboard can't reach" {
+  tab = open_tab("/")
+  listed = tab.texts(css(".tray strong, .tray .name + small"))
+  unfocusable = `[data-tip]:not(button, a[href], input, [tabindex="0"])`
+  unlisted = unfocusable + listed.map(text => ":not([data-tip=\"{text}\"])").join("")
+  expect tab.count(css(unfocusable)) > 0
+  for name in ["Measure", "Vessels 6", "Register"] {
+    tab.click(name)
+    expect tab.texts(css(unlisted)) == []
+  }
+}
