@@ -57,14 +57,14 @@ view Summary() {
         }
       }
     </div>
-    <dl>
-      <div><dt>"Measured"</dt><dd>"{@measured}"</dd></div>
-      <div><dt>"Undetermined"</dt><dd>"{desk.census.entries.size - @measured}"</dd></div>
-      <div data-tip="The Register's shares added up, or estimated vessel equivalents">
-        <dt>"Whole rims (EVE)"</dt>
-        <dd>"{whole_rims(desk.census)}"</dd>
-      </div>
-    </dl>
+    <div class="totals">
+      <dl>
+        <div><dt>"Measured"</dt><dd>"{@measured}"</dd></div>
+        <div><dt>"Undetermined"</dt><dd>"{desk.census.entries.size - @measured}"</dd></div>
+        <div><dt>"Whole rims (EVE)"</dt><dd>"{whole_rims(desk.census)}"</dd></div>
+      </dl>
+      <p>"The EVE, or estimated vessel equivalents, is the Register's shares added up."</p>
+    </div>
   </header>
 }
 
