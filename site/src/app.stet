@@ -38,11 +38,7 @@ view Page() {
     on.keydown={if @listener.press(event, commands) is some(command) { run(command) }}
   >
     <Masthead/>
-    if desk.is_unreadable {
-      <p class="alert warning" role="alert">
-        "The tray that was saved in this browser couldn't be read, so this is the example."
-      </p>
-    }
+    if desk.is_unreadable { <UnreadableWarning/> }
     if not desk.made_up.is_empty() and not desk.is_example { <ExampleWarning/> }
     <main>
       <tabs.Panel id="screens">
@@ -57,6 +53,18 @@ view Page() {
     <toasts.ToastList/>
     <tooltips.Tooltips/>
   </div>
+}
+
+view UnreadableWarning() {
+  fn download() {
+    text = desk.unreadable_text() else return
+    Files.download(Files.from_bytes("unreadable-tray.txt", "text/plain", text))
+  }
+
+  <p class="alert warning" role="alert">
+    "The tray that was saved in this browser couldn't be read, so this is the example. "
+    <button class="link" on.click={download()}>"Download its text"</button>
+  </p>
 }
 
 view ExampleWarning() {

@@ -11,7 +11,9 @@ import ../rules/tray { Refusal, Tray }
 
 pub live first_tray = example_tray()
 
-live store = storage.slot("tray", @first_tray, on.outside_change: forget_steps())
+const storage_key = "tray"
+
+live store = storage.slot(storage_key, @first_tray, on.outside_change: forget_steps())
 
 // Undo goes back to the fragment that was open too, so that what it did can be seen.
 data Step { tray: Tray, chosen_id: Int? }
@@ -40,6 +42,12 @@ pub live current: Entry? = drafted_entry() else @saved_entry
 
 fn chosen_entry() -> Entry? { @census.entry(try @chosen_id) }
 fn drafted_entry() -> Entry? { Entry(try @draft, @tray.error) }
+
+// What the browser has in place of a tray. It's none once any tab has saved over that.
+pub fn unreadable_text() -> Text? {
+  @store.read_again()
+  if @is_unreadable { Storage.get(:local, storage_key) } else { none }
+}
 
 pub fn choose(id: Int) {
   drop_drafts()

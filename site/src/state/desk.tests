@@ -84,6 +84,18 @@ test "a saved tray that can't be read is reported" {
   expect tab.has_text(css(".alert"), "couldn't be read")
 }
 
+test "the warning offers the text that couldn't be read, unchanged, until there's an edit" {
+  text = each(`{"error":0.5,"fragments":[{"id":1,`, "\u{feff} 甕\r\n\n")
+  tab = open_blank_tab()
+  tab.store(:local, "tray", text)
+  tab.visit("/")
+  tab.click("Download its text")
+  expect tab.downloads().map(file => file.body) == [Text(text).into_bytes()]
+  expect tab.has_text(css(".alert"), "couldn't be read") and tab.stored(:local, "tray") == text
+  tab.click("New fragment")
+  expect not tab.is_visible("Download its text") and tab.stored(:local, "tray.unread") == text
+}
+
 test "work goes on when the browser's storage is full" {
   tab = open_bowl()
   tab.set_storage_full(true)
