@@ -44,6 +44,13 @@ test "a larger error can bring two vessels together" {
   expect tab.texts(css(".summary h2")) == ["At least 1 vessel"]
 }
 
+test "a fragment keeps its length on a wider rim, so two of just over half can be one vessel" {
+  tab = open_tray([("A", "Haji", rim(100.0, 187.0)), ("B", "Haji", rim(100.0, 187.0))])
+  tab.click("Vessels 2")
+  tab.type("Measuring error", "2")
+  expect tab.texts(css(".shelf li")) == ["1. Haji 103.9 mm · 100.0%"]
+}
+
 test "the example is six pots, since its Sue cups are too much for one rim" {
   tab = open_tab("/")
   tab.click("Vessels 6")
