@@ -4,6 +4,7 @@ import test_tabs { BrowserTab, css, open_blank_tab }
 import ./geometry/point { Point }
 import ./geometry/samples { Degrees, Diameter }
 import ./rules/fragment { Fragment, Handles, Name, Spot }
+import ./rules/marks { Kind, Mark }
 import ./rules/tray { Tray }
 
 pub fn open_tray(fragments: [(Name, Name, List<Spot>)]) -> BrowserTab {
@@ -99,4 +100,44 @@ pub fn tray_of(finds: [Find]) -> Tray {
   }
 
   tray
+}
+
+// This is 94.6 to 106.3 mm, 78.5 mm long and 24.9%. Four fit round one rim, and five don't.
+pub fn quarter() -> List<Spot> { spots([(-35.36, 35.36), (0.0, 50.0), (35.36, 35.36)]) }
+
+// A Haji fragment for each letter. Each is a quarter, except that G and H are two thirds of the
+// same rim, W is a quarter of a wider one, and U and V are undetermined.
+pub fn lettered(letters: Str) -> Tray {
+  var tray = Tray()
+  for letter in letters.chars {
+    points = match letter {
+      'G' | 'H' => rim(100.0, 240.0)
+      'W' => spots([(-42.43, 42.43), (0.0, 60.0), (42.43, 42.43)])
+      'U' | 'V' => spots([(0.0, 0.0), (10.0, 0.0), (20.0, 0.0)])
+      else => quarter()
+    }
+
+    _ = tray.add("{letter}", "Haji", spots: points)
+  }
+
+  tray
+}
+
+pub fn id_of(tray: Tray, label: Str) -> Int {
+  tray.labeled(label)?.id else panic("there's no such fragment")
+}
+
+pub fn marked(take tray: Tray, made: [(Kind, Str)]) -> Tray {
+  for (kind, letters) in made {
+    tray.add_mark(Mark { kind, ids: letters.char_list().map(letter => id_of(tray, "{letter}")) })
+  }
+
+  tray
+}
+
+// The ticket's first case, which is A with B, C, and D.
+pub fn four_marked() -> Tray {
+  marked(lettered("ABCD"), [
+    (:different, "AC"), (:different, "CD"), (:different, "BD"), (:same, "AB"),
+  ])
 }

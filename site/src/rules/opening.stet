@@ -1,6 +1,7 @@
 // Starting a tray or opening a file, which mustn't cost her any work until she agrees.
 import ./example { is_made_up }
 import ./fragment { Fragment }
+import ./marks { Mark }
 import ./points_file { Listed }
 import ./tray { SavedTray, Tray }
 
@@ -11,35 +12,49 @@ pub type Opening =
   | saved(name: Text, saved: SavedTray)
   | points(name: Text, listed: List<Listed>)
 
-// Does it, unless that would cost a fragment of hers that isn't in `agreed`. Then it returns all of
-// those that are at stake, to ask about.
-pub fn Opening.carry_out(
-  self,
-  edit tray: Tray,
-  example: Tray,
-  agreed: [Fragment],
-) -> List<Fragment>? {
+// What an opening would cost her.
+pub data Stake { fragments: List<Fragment> = [], marks: List<Mark> = [] }
+
+fn Stake.goes_beyond(self, agreed: Stake) -> Bool {
+  @fragments.any(fragment => not agreed.fragments.has(fragment))
+    or @marks.any(mark => not agreed.marks.has(mark))
+}
+
+// Does it, unless that would cost work of hers that isn't in `agreed`. Then it returns all that's
+// at stake, to ask about.
+pub fn Opening.carry_out(self, edit tray: Tray, example: Tray, agreed: Stake) -> Stake? {
   // Each fragment of hers is still there, just as it was, unless she has agreed to lose it.
   claim every fragment in old tray.fragments {
-    tray.fragments.has(fragment) or agreed.has(fragment) or is_made_up(fragment, example)
+    tray.fragments.has(fragment) or agreed.fragments.has(fragment) or is_made_up(fragment, example)
+  }
+
+  // So is each mark, unless the tray had nothing but the example's fragments.
+  claim if (old tray.fragments).any(fragment => not is_made_up(fragment, example)) {
+    every mark in old tray.marks { tray.marks.has(mark) or agreed.marks.has(mark) }
   }
 
   // A question or a refusal changes nothing at all.
   claim if fails or result is not none { identical(tray, old tray) }
 
-  // She's only asked about her own fragments, and only if there's one that she hasn't agreed to.
+  // She's only asked about her own fragments and the tray's marks, and only if there's one of those
+  // that she hasn't agreed to.
   claim if succeeds and result is some(asked) {
-    asked.all(fragment => tray.fragments.has(fragment) and not is_made_up(fragment, example))
-      and asked.any(fragment => not agreed.has(fragment))
+    asked.fragments.size > 0
+      and asked.fragments.all(
+        fragment => tray.fragments.has(fragment) and not is_made_up(fragment, example)
+      )
+      and asked.marks.all(mark => tray.marks.has(mark))
+      and asked.goes_beyond(agreed)
   }
 
   opened = @applied_to(tray, example)
-  at_stake = tray.fragments.filter(fragment => {
+  fragments = tray.fragments.filter(fragment => {
     not (self is :points(_, _) and opened.fragments.has(fragment))
       and not is_made_up(fragment, example)
   })
 
-  if at_stake.any(fragment => not agreed.has(fragment)) { return at_stake }
+  at_stake = Stake { fragments, marks: if self is :points(_, _) { [] } else { tray.marks } }
+  if not at_stake.fragments.is_empty() and at_stake.goes_beyond(agreed) { return at_stake }
   tray = opened
   none
 }

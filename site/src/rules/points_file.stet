@@ -59,6 +59,8 @@ pub fn read(text: Str) -> List<Listed> {
 // A label that's already in the tray is the same fragment, so opening a file twice counts nothing
 // twice. Its points and its arc are kept unless the file has other points for it.
 pub fn merge(edit tray: Tray, listed: [Listed]) {
+  claim tray.marks == old tray.marks
+
   for item in listed {
     known = copy (tray.labeled(item.label) else {
       _ = tray.add(item.label, item.ware, spots: item.spots)

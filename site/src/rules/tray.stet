@@ -1,13 +1,16 @@
-// Everything that's saved: the fragments, and the error that they were measured with.
+// Everything that's saved: the fragments, the error that they were measured with, and her marks.
 import json { Json }
 import ./fragment { Fragment, Name, Spot, in_usual_width, most_points, name_key }
+import ./marks { Mark, Sorting, all_hold_in, contradiction, could_all_hold }
 import ./measuring { Tolerance }
 
 pub const most_fragments = 500
+pub const most_marks = 1000
 
 pub type Tray {
   pub error: Tolerance = 0.5,
   pub readonly fragments: List<Fragment> = [],
+  pub readonly marks: List<Mark> = [],
   next_id: Int = 1,
 } where fragments.size <= most_fragments
   claim every fragment in @fragments { fragment.id < @next_id }
@@ -15,6 +18,7 @@ pub type Tray {
     every earlier in 0..later { @fragments[earlier].id != @fragments[later].id }
   }
   claim labels_differ(@fragments)
+  claim could_be_made(@marks, @fragments)
 
 // No two fragments have one label, whatever its case or width.
 pub spec fn labels_differ(fragments: [Fragment]) -> Bool {
@@ -25,7 +29,26 @@ pub spec fn labels_differ(fragments: [Fragment]) -> Bool {
   }
 }
 
-pub type Refusal = tray_is_full | too_many_points | label_is_taken(Text)
+// Each mark has two or more of the tray's fragments, and none goes against the others.
+pub spec fn could_be_made(made: [Mark], fragments: [Fragment]) -> Bool {
+  made.size <= most_marks
+    and could_all_hold(made)
+    and every mark in made { is_about(mark, fragments) }
+}
+
+pub spec fn is_about(mark: Mark, fragments: [Fragment]) -> Bool {
+  mark.ids.size >= 2 and mark.ids.all_distinct(id => id) and every id in mark.ids {
+    any fragment in fragments { fragment.id == id }
+  }
+}
+
+pub type Refusal =
+  | tray_is_full
+  | too_many_points
+  | label_is_taken(Text)
+  | too_many_marks
+  | mark_needs_fragments
+  | same_and_different(Text, Text)
 
 pub Refusal is Shown {
   fn text(self) -> LogLine {
@@ -33,11 +56,19 @@ pub Refusal is Shown {
       :tray_is_full => "A tray holds {most_fragments} fragments at most."
       :too_many_points => "A fragment can have {most_points} points at most."
       :label_is_taken(label) => "Another fragment is already labeled {label}."
+      :too_many_marks => "A tray holds {most_marks.with_commas()} marks at most."
+      :mark_needs_fragments =>
+        "A mark has to name two or more fragments, once each, and all of them in the tray."
+      :same_and_different(one, other) =>
+        "That would mark {one} and {other} as both the same vessel and different vessels."
     }
   }
 }
 
-pub fn Tray.new() -> Tray { Tray {} }
+pub fn Tray.new() -> Tray {
+  proof marks.one_sorting_is_enough([], Map())
+  Tray {}
+}
 
 pub fn Tray.with_error(self, error: Tolerance) -> Tray { Tray { ..self, error } }
 
@@ -59,6 +90,7 @@ pub fn Tray.add(edit self, label: Name, ware: Name, spots: [Spot] = []) -> Int {
     identical(self, old self)
   } else {
     @error == old @error
+      and @marks == old @marks
       and @fragments == old @fragments + [Fragment { id: result, label, ware, spots }]
   }
 
@@ -87,6 +119,7 @@ fn Tray.unused_id(self) -> Int {
 // Puts a fragment in place of the one that has its id, if that's still here.
 pub fn Tray.update(edit self, fragment: Fragment) {
   claim @error == old @error and @fragments.size == (old @fragments).size
+  claim @marks == old @marks
   claim every at, other in old @fragments {
     @fragments[at] == if succeeds and other.id == fragment.id { fragment } else { other }
   }
@@ -112,8 +145,77 @@ pub fn Tray.update(edit self, fragment: Fragment) {
 pub fn Tray.remove(edit self, id: Int) {
   claim @error == old @error
     and @fragments == (old @fragments).filter(fragment => fragment.id != id)
+  claim @marks == without(old @marks, id)
 
-  _ = @fragments.remove(@fragments.find_where(fragment => fragment.id == id) else return)
+  if @fragments.find_where(fragment => fragment.id == id) is some(at) { _ = @fragments.remove(at) }
+  prove every mark in @marks {
+    if mark.without(id).ids.size >= 2 { is_about(mark.without(id), @fragments) }
+  }
+
+  @marks = without(@marks, id)
+}
+
+// A mark that's left with under two fragments says nothing, so it goes.
+fn without(made: [Mark], id: Int) -> List<Mark> {
+  claim if could_all_hold(made) { could_all_hold(result) }
+
+  kept = made.map(mark => mark.without(id)).filter(mark => mark.ids.size >= 2)
+  prove every sorting: Sorting {
+    if all_hold_in(made, sorting) { all_hold_in(kept, sorting) }
+  }
+
+  kept
+}
+
+pub fn Tray.add_mark(edit self, mark: Mark) {
+  claim succeeds == could_be_made(old @marks + [mark], old @fragments)
+  claim if fails { identical(self, old self) } else { @marks == old @marks + [mark] }
+  claim @error == old @error and @fragments == old @fragments
+
+  made = @marks + [mark]
+  check_marks(made, @fragments)
+  @marks = made
+}
+
+// Another tab may have changed the list since it was shown, so the mark has to be in its place.
+pub fn Tray.remove_mark(edit self, at: Int, mark: Mark) {
+  claim @marks == if (old @marks).get(at) == mark { (old @marks).without(at) } else { old @marks }
+  claim @error == old @error and @fragments == old @fragments
+
+  if @marks.get(at) == mark { _ = @marks.remove(at) }
+}
+
+fn check_marks(made: [Mark], fragments: [Fragment]) {
+  claim succeeds == could_be_made(made, fragments)
+
+  if made.size > most_marks { fail Refusal.too_many_marks }
+  labels = Map.of(fragments, fragment => (fragment.id, fragment.label))
+  prove every id: Int {
+    labels.has(id) == any fragment in fragments { fragment.id == id }
+  }
+
+  if not made.all(mark => names_two_or_more(mark, labels)) { fail Refusal.mark_needs_fragments }
+  if contradiction(made, labels.keys()) is some((one, other)) {
+    fail Refusal.same_and_different(labels[one], labels[other])
+  }
+}
+
+fn names_two_or_more(mark: Mark, labels: Map<Int, Name>) -> Bool {
+  claim result
+    == (mark.ids.size >= 2
+      and mark.ids.all_distinct(id => id)
+      and mark.ids.all(id => labels.has(id)))
+
+  var seen = Set<Int>()
+  for done, id in mark.ids {
+    invariant every other: Int { seen.has(other) == mark.ids[..done].has(other) }
+    invariant mark.ids[..done].all_distinct(other => other)
+    invariant mark.ids[..done].all(other => labels.has(other))
+
+    if not labels.has(id) or not seen.add(id) { return false }
+  }
+
+  mark.ids.size >= 2
 }
 
 // The label that follows the last one, as SK12-08 follows SK12-07.
@@ -152,10 +254,12 @@ fn in_full_width(digits: Str) -> Text {
   digits.bytes.map(digit => "０１２３４５６７８９".char_list()[digit - '0'].text()).join("")
 }
 
-// A tray as it's written down. It may have been edited by hand, so two of its labels may clash.
+// A tray as it's written down. It may have been edited by hand, so two of its labels may clash,
+// and its marks may say anything. A tray with no marks is written as it was before there were any.
 pub type SavedTray {
   error: Tolerance = 0.5,
   pub readonly fragments: List<Fragment> = [],
+  marks: List<Mark>? = none,
   next_id: Int = 1,
 } where fragments.size <= most_fragments
   claim every fragment in @fragments { fragment.id < @next_id }
@@ -167,22 +271,37 @@ pub SavedTray is Json
 
 pub Tray is StandIn {
   fn stand_in(self) -> SavedTray {
-    SavedTray { error: @error, fragments: @fragments, next_id: @next_id }
+    SavedTray {
+      error: @error,
+      fragments: @fragments,
+      marks: if @marks.is_empty() { none } else { @marks },
+      next_id: @next_id,
+    }
   }
 
-  fn from_stand_in(take saved: SavedTray) -> Tray? { saved.open() }
+  fn from_stand_in(take saved: SavedTray) -> Tray? {
+    saved.open() catch _ { return none }
+  }
 }
 
 pub Tray is Json
 
 // Refusing a tray for its labels would lose the work in it, so a label that's taken gets a number.
 pub fn SavedTray.open(self) -> Tray {
-  claim result.error == @error and result.fragments.size == @fragments.size
-  claim every at, fragment in @fragments {
-    result.fragments[at] == Fragment { ..fragment, label: result.fragments[at].label }
+  claim succeeds == could_be_made(@marks else [], @fragments)
+  claim if succeeds {
+    result.error == @error
+      and result.fragments.size == @fragments.size
+      and result.marks == (@marks else [])
   }
 
-  claim if labels_differ(@fragments) { result.fragments == @fragments }
+  claim if succeeds {
+    every at, fragment in @fragments {
+      result.fragments[at] == Fragment { ..fragment, label: result.fragments[at].label }
+    }
+  }
+
+  claim if succeeds and labels_differ(@fragments) { result.fragments == @fragments }
 
   written = Set.of(@fragments.map(fragment => name_key(fragment.label)))
   var fragments = List<Fragment>(), taken = Set<Text>()
@@ -208,5 +327,7 @@ pub fn SavedTray.open(self) -> Tray {
     fragments.push(Fragment { ..fragment, label })
   }
 
-  Tray { error: @error, fragments, next_id: @next_id }
+  made = @marks else []
+  check_marks(made, fragments)
+  Tray { error: @error, fragments, marks: made, next_id: @next_id }
 }

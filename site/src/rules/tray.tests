@@ -1,4 +1,5 @@
 import json
+import ../helpers { id_of, lettered, marked }
 
 test "no two fragments can have the same label" {
   var tray = Tray()
@@ -140,4 +141,69 @@ test "a saved tray can be added to whatever its ids, and still opens" (ids: Set<
   for _ in 0..5 { _ = tray.add(tray.next_label(), "Haji") }
   expect Set.of(tray.fragments.map(fragment => fragment.id)).size == ids.size + 5
   expect json.try_decode<Tray>(json.encode(tray)) == tray
+}
+
+test "a mark is refused if two fragments would be both the same and different, by any chain" {
+  tray = marked(lettered("ABCU"), [(:same, "AU"), (:same, "UB"), (:different, "UC")])
+  expect marked(tray, [(:different, "CAB")]) fails :same_and_different("A", "B")
+  expect marked(tray, [(:same, "BC")]) fails :same_and_different("U", "C")
+  expect marked(tray, [(:different, "BC"), (:same, "AB"), (:same, "AB")]).marks.size == 6
+}
+
+test "a refusal can name any labels" {
+  expect "{Refusal.same_and_different("No. 1", "甕２")}".contains(`"No. 1" and "甕２"`)
+}
+
+test "a mark needs two fragments" {
+  expect marked(lettered("AB"), [(:same, each("", "A", "AA", "ABA"))]) fails :mark_needs_fragments
+}
+
+test "removing a fragment takes it out of its marks, and one that's left with under two goes" {
+  var tray = marked(lettered("ABCU"), [(:same, "AU"), (:different, "BUC"), (:different, "AC")])
+  tray.remove(id_of(tray, "U"))
+  expect tray.marks == marked(lettered("ABC"), [(:different, "BC"), (:different, "AC")]).marks
+}
+
+test "a mark is only removed if it's still in the place where it was seen" {
+  var tray = marked(lettered("ABC"), [(:same, "AB"), (:different, "BC")])
+  second = copy tray.marks[1]
+  tray.remove_mark(each(0, 2), second)
+  expect tray.marks.size == 2
+  tray.remove_mark(1, second)
+  expect tray == marked(lettered("ABC"), [(:same, "AB")])
+}
+
+fn saved_with_marks(written: [Text]) -> Text {
+  json.encode(lettered("ABC")).replace(`"next_id"`, `"marks":[` + written.join(",") + `],"next_id"`)
+}
+
+const a_with_b = `{"kind":"same","ids":[1,2]}`
+
+test "marks are saved in their order, and read back" {
+  tray = marked(lettered("ABC"), [(:different, "BC"), (:same, "AB")])
+  text = saved_with_marks([`{"kind":"different","ids":[2,3]}`, a_with_b])
+  expect json.encode(tray) == text and json.decode<Tray>(text) == tray
+}
+
+test "a saved tray isn't read if it has a mark that couldn't have been made" {
+  written = each(
+    `{"kind":"same","ids":[]}`,
+    `{"kind":"different","ids":[3]}`,
+    `{"kind":"same","ids":[3,3]}`,
+    `{"kind":"different","ids":[1,3,3]}`,
+    `{"kind":"same","ids":[1,2,4]}`,
+    `{"kind":"different","ids":[2,1]}`,
+    `{"kind":"different","ids":[1,3]},{"kind":"same","ids":[2,3]}`,
+    `{"kind":"alike","ids":[1,3]}`,
+  )
+
+  expect json.try_decode<Tray>(saved_with_marks([a_with_b, written])) is none
+}
+
+test "a tray holds 1,000 marks" {
+  almost_full = json.decode<Tray>(saved_with_marks(List.filled(999, Text(a_with_b))))
+  full = marked(almost_full, [(:same, "BC")])
+  expect json.try_decode<Tray>(json.encode(full)) == full
+  expect marked(full, [(:same, "AC")]) fails :too_many_marks
+  expect json.try_decode<Tray>(saved_with_marks(List.filled(1001, Text(a_with_b)))) is none
 }

@@ -1,17 +1,17 @@
 // Starts a tray or opens a file, and holds it back while she's asked whether to.
 import widgets/toasts
 import ../rules/fragment { Fragment }
-import ../rules/opening { Opening }
+import ../rules/opening { Opening, Stake }
 import ../rules/tray { SavedTray }
 import ./desk
 import ./lens
 
 // It's asked again if another tab has put more at stake than she was shown.
-pub data Question { opening: Opening, at_stake: List<Fragment>, is_asked_again: Bool }
+pub data Question { opening: Opening, at_stake: Stake, is_asked_again: Bool }
 
 pub var question: Question? = none
 
-pub fn open(opening: Opening) { attempt(opening, []) }
+pub fn open(opening: Opening) { attempt(opening, Stake {}) }
 
 pub fn go_ahead() {
   asked = @question.take() else return
@@ -20,15 +20,15 @@ pub fn go_ahead() {
 
 pub fn cancel() { @question = none }
 
-fn attempt(opening: Opening, agreed: [Fragment]) {
-  var held_back: List<Fragment>? = none, size_before = 0
+fn attempt(opening: Opening, agreed: Stake) {
+  var held_back: Stake? = none, size_before = 0
   is_allowed = desk.change(tray => {
     size_before = tray.fragments.size
     held_back = opening.carry_out(edit tray, desk.first_tray, agreed)
   })
 
   if held_back is some(at_stake) {
-    @question = Question { opening, at_stake, is_asked_again: not agreed.is_empty() }
+    @question = Question { opening, at_stake, is_asked_again: not agreed.fragments.is_empty() }
   } else if is_allowed {
     lens.unpin()
     announce(opening, desk.tray.fragments.size - size_before)

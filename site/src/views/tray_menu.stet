@@ -36,7 +36,8 @@ pub view TrayMenu() {
 }
 
 pub view OpeningQuestion(question: Question) {
-  live fragments = question.at_stake.size.with_noun("fragment", "fragments")
+  live fragments = question.at_stake.fragments.size.with_noun("fragment", "fragments")
+  live marks = question.at_stake.marks.size
 
   <dialog.AlertDialog
     class="confirm"
@@ -56,9 +57,11 @@ pub view OpeningQuestion(question: Question) {
     }
     <p id="opening-stake" class="stake">
       if question.opening is :points(_, _) {
-        "This would change {@fragments} of yours: {some_labels(question.at_stake)}."
+        "This would change {@fragments} of yours: {some_labels(question.at_stake.fragments)}."
       } else {
-        "This replaces the whole tray, so your {@fragments} would go."
+        "This replaces the whole tray, so your {@fragments}"
+        if @marks > 0 { " and {@marks.with_noun("mark", "marks")}" }
+        " would go."
       }
     </p>
     <p class="muted">"You can undo it, but not after a reload."</p>
@@ -99,6 +102,7 @@ fn open_saved(name: Str, text: Str) {
     return refuse(name, "It isn't a saved tray.")
   }
 
+  _ = saved.open() catch refusal { return refuse(name, "{refusal}") }
   opener.open(:saved(name, saved))
 }
 

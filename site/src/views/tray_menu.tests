@@ -1,7 +1,11 @@
 import test_tabs { BrowserTab, css, open_blank_tab, open_tab }
 import ../rules/example { example_tray }
+import ../rules/marks { Mark }
 import ../rules/tray { Tray }
-import ../helpers { bowl, horseshoe, horseshoe_tray, open_bowl, open_on, open_tray, saved_tray }
+import ../helpers {
+  bowl, four_marked, horseshoe, horseshoe_tray, lettered, marked, open_bowl, open_on, open_tray,
+  saved_tray,
+}
 
 with test_tabs
 
@@ -318,4 +322,46 @@ test "a question fits a phone, however long its names" {
   tab.resize(375, 700)
   open_file(tab, "W".repeat(60), top + "W".repeat(120) + ",Sue,,")
   expect question(tab) != "" and not tab.overflows_horizontally(css("dialog"))
+}
+
+test "a saved tray with a mark that she couldn't have made isn't opened, and hers stays" {
+  (written, reason) = each(
+    (`[1]`, "A mark has to name two or more fragments"),
+    (`[1,9]`, "A mark has to name two or more fragments"),
+    (`[1,2]`, "That would mark A and B as both the same vessel and different vessels."),
+  )
+
+  text = json.encode(marked(lettered("ABC"), [(:same, "AB"), (:different, "AC")]))
+  tab = open_on(horseshoe_tray())
+  open_file(tab, "tray.json", text.replace("[1,3]", written))
+  expect tab.has_text(css(".toast"), "tray.json wasn't opened. {reason}")
+  expect question(tab) == "" and saved_tray(tab) == horseshoe_tray() and tab.is_disabled("Undo")
+}
+
+test "the question says how many marks would go, and one Undo brings them back" {
+  tab = open_on(four_marked())
+  pick(tab, each("Start an empty tray", "Open the example"))
+  expect question(tab) == "This replaces the whole tray, so your 4 fragments and 4 marks would go."
+  tab.click("Go ahead")
+  expect saved_tray(tab).marks == []
+  tab.click("Undo")
+  expect saved_tray(tab) == four_marked()
+}
+
+test "a mark that another tab makes while the question is open is asked about" {
+  tab = open_on(lettered("AB"))
+  pick(tab, "Start an empty tray")
+  with_mark = marked(lettered("AB"), [(:same, "AB")])
+  tab.store(:local, "tray", json.encode(with_mark), is_heard: each(true, false))
+  tab.click("Go ahead")
+  expect question(tab) == "This replaces the whole tray, so your 2 fragments and 1 mark would go."
+  expect saved_tray(tab) == with_mark
+}
+
+test "the example goes unasked even if it's been marked" {
+  var tray = example_tray()
+  tray.add_mark(Mark { kind: :different, ids: [1, 5] })
+  tab = open_on(tray)
+  tab.click("Start your own")
+  expect question(tab) == "" and saved_tray(tab) == Tray()
 }
