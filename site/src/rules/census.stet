@@ -2,12 +2,14 @@
 import ./entry { Entry }
 import ./fewest { takes_at_least }
 import ./grouping { Group, Piece, are_distinct, copies, gather, places }
+import ./ruling { Ruling, Verdict }
 import ./search
 import ./tray { Tray }
 
 // `floors` is the search's, and has the fewest vessels that each ware could come from.
 pub type Census {
   pub readonly entries: List<Entry>,
+  pub readonly verdicts: List<Verdict>,
   pub readonly groups: List<Group>,
   floors: Map<Text, Int>,
 }
@@ -41,11 +43,20 @@ pub fn Census.of(tray: Tray) -> Census {
     identical(entry, Entry(tray.fragments[at], tray.error))
   }
 
+  // Each mark is there under its number, and only a same-vessel one is ever set aside.
+  claim result.verdicts.size == tray.marks.size
+  claim every at, verdict in result.verdicts {
+    verdict.number == at + 1
+      and verdict.mark == tray.marks[at]
+      and (verdict.mark.kind == :same or verdict.objection is none)
+  }
+
   entries = tray.fragments.map(fragment => Entry(fragment, tray.error))
   pieces = pieces_of(entries)
+  Ruling { verdicts, .. } = Ruling.on(tray.marks, tray.fragments.map(fragment => fragment.id), pieces)
   proposal = search.propose(pieces)
   groups = gather(pieces.sorted_by(piece => proposal.ranks[piece.id]))
-  Census { entries, groups, floors: proposal.floors }
+  Census { entries, verdicts, groups, floors: proposal.floors }
 }
 
 fn pieces_of(entries: [Entry]) -> List<Piece> {

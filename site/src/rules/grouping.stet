@@ -102,6 +102,36 @@ pub spec fn could_lie_on(pieces: [Piece], diameter: Mm) -> Bool {
     and pieces.sum(piece => piece.length.units) * 100_000 <= diameter.units * 314_159
 }
 
+pub spec fn are_one_ware(pieces: [Piece]) -> Bool {
+  every one in pieces {
+    every other in pieces { one.ware == other.ware }
+  }
+}
+
+pub spec fn could_be_one(pieces: [Piece]) -> Bool {
+  are_one_ware(pieces) and any diameter: Diameter { could_lie_on(pieces, diameter) }
+}
+
+pub type Objection = two_wares | no_shared_diameter | over_a_full_circle
+
+// The first reason why these pieces couldn't be one vessel.
+pub fn objection_to(pieces: [Piece]) -> Objection? {
+  spec share_a_diameter = any diameter: Diameter { pieces.all(piece => piece.band.has(diameter)) }
+  claim (result is none) == could_be_one(pieces)
+  claim (result == :two_wares) == not are_one_ware(pieces)
+  claim (result == :no_shared_diameter) == (are_one_ware(pieces) and not share_a_diameter)
+
+  narrowest = try pieces.min_by(piece => piece.band.high)
+  diameter = narrowest.band.high
+  if pieces.any(piece => piece.ware != narrowest.ware) { return :two_wares }
+  if pieces.any(piece => not piece.band.has(diameter)) { return :no_shared_diameter }
+  if pieces.sum(piece => piece.length.units) > circumference(diameter).units {
+    return :over_a_full_circle
+  }
+
+  none
+}
+
 pub spec fn copies(pieces: [Piece], id: Int) -> Int { pieces.count(piece => piece.id == id) }
 
 // How many times the piece with this id turns up among the groups.

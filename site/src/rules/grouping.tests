@@ -39,3 +39,10 @@ test "a longer piece counts for more in its group's diameter" {
   group = gather([long, short])[0]
   expect group.diameter() == 105.0 and group.share() == 36.3
 }
+
+test "there's no objection to pieces that just touch, or that just fill their widest circle" {
+  first = piece(1, 90.0, 100.0, 200.0)
+  expect objection_to([first, piece(2, 100.0, 130.0, 114.1)]) is none and objection_to([]) is none
+  expect objection_to([first, piece(2, 100.1, 130.0, 114.1)]) == :no_shared_diameter
+  expect objection_to([first, piece(2, 90.0, 130.0, 114.2)]) == :over_a_full_circle
+}
