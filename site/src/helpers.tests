@@ -4,7 +4,9 @@ import test_tabs { BrowserTab, css, open_blank_tab }
 import ./geometry/point { Point }
 import ./geometry/samples { Degrees, Diameter }
 import ./rules/fragment { Fragment, Handles, Name, Spot }
-import ./rules/marks { Kind, Mark }
+import ./rules/grouping { Group, Piece, gather }
+import ./rules/marks { Chains, Kind, Mark }
+import ./rules/rivals { Rivals }
 import ./rules/tray { Tray }
 
 pub fn open_tray(fragments: [(Name, Name, List<Spot>)]) -> BrowserTab {
@@ -140,4 +142,11 @@ pub fn four_marked() -> Tray {
   marked(lettered("ABCD"), [
     (:different, "AC"), (:different, "CD"), (:different, "BD"), (:same, "AB"),
   ])
+}
+
+pub fn no_rivals() -> Rivals { Rivals([], Chains([])) }
+
+// The groups that these pieces make in this order, if none is marked.
+pub fn gathered(pieces: [Piece]) -> List<Group> {
+  gather(pieces.map(piece => Group.of([piece])), no_rivals())
 }

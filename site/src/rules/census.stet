@@ -1,17 +1,18 @@
 // Goes from a tray of points to a count of vessels.
+import ./counting { Count }
 import ./entry { Entry }
 import ./fewest { takes_at_least }
-import ./grouping { Group, Piece, are_distinct, copies, gather, places }
+import ./grouping { Group, Piece, are_distinct, copies, places }
+import ./rivals { Rivals }
 import ./ruling { Ruling, Verdict }
-import ./search
 import ./tray { Tray }
 
-// `floors` is the search's, and has the fewest vessels that each ware could come from.
 pub type Census {
   pub readonly entries: List<Entry>,
   pub readonly verdicts: List<Verdict>,
   pub readonly groups: List<Group>,
-  floors: Map<Text, Int>,
+  pub readonly rivals: Rivals,
+  lower_end: Int,
 }
   claim @entries.all_distinct(entry => entry.fragment.id)
 
@@ -27,8 +28,8 @@ pub type Census {
     }
   }
 
-  claim are_distinct(@groups)
-  claim takes_at_least(measurable(@entries), @floors.values().sum())
+  claim are_distinct(@groups, @rivals)
+  claim takes_at_least(measurable(@entries), @lower_end)
 
 pub spec fn measurable(entries: [Entry]) -> [Piece] { entries.filter_map(entry => entry.piece) }
 
@@ -53,10 +54,11 @@ pub fn Census.of(tray: Tray) -> Census {
 
   entries = tray.fragments.map(fragment => Entry(fragment, tray.error))
   pieces = pieces_of(entries)
-  Ruling { verdicts, .. } = Ruling.on(tray.marks, tray.fragments.map(fragment => fragment.id), pieces)
-  proposal = search.propose(pieces)
-  groups = gather(pieces.sorted_by(piece => proposal.ranks[piece.id]))
-  Census { entries, verdicts, groups, floors: proposal.floors }
+  Ruling { verdicts, chains } =
+    Ruling.on(tray.marks, tray.fragments.map(fragment => fragment.id), pieces)
+  rivals = Rivals(tray.marks, chains)
+  Count { groups, floor } = Count.of(pieces, rivals)
+  Census { entries, verdicts, groups, rivals, lower_end: floor }
 }
 
 fn pieces_of(entries: [Entry]) -> List<Piece> {
@@ -101,7 +103,7 @@ pub fn Census.floor(self) -> Int {
   }
 
   proof fewest.groups_are_a_grouping(@groups, measurable(@entries))
-  @floors.values().sum()
+  @lower_end
 }
 
 pub proof fn a_member_is_its_entrys_piece(census: Census, entry_at: Int, group_at: Int) {

@@ -1,5 +1,6 @@
 // The rules of a group, which stands for one vessel.
 import ./lengths { Band, Diameter, Length, Mm, Percent, circumference, least_diameter }
+import ./rivals { Rivals }
 
 // A measurable fragment, as grouping sees it. `reading` is the diameter that was recorded for it.
 pub data Piece { id: Int, ware: Text, band: Band, length: Length, reading: Diameter }
@@ -26,32 +27,47 @@ pub type Group {
   claim @length.units == @pieces.sum(piece => piece.length.units)
   claim @length <= circumference(@band.high)
 
-fn Group.of(piece: Piece) -> Group {
-  Group { ware: piece.ware, pieces: [piece], band: piece.band, length: piece.length }
+pub fn Group.of(pieces: [Piece]) -> Group {
+  proved require pieces.size > 0 and could_be_one(pieces)
+  claim result.pieces == pieces
+
+  Group {
+    ware: pieces[0].ware,
+    pieces,
+    band: Band {
+      low: pieces.max_by(piece => piece.band.low)?.band.low else panic("there's a piece"),
+      high: pieces.min_by(piece => piece.band.high)?.band.high else panic("there's a piece"),
+    },
+    length: Mm.units(pieces.sum(piece => piece.length.units)),
+  }
 }
 
-pub fn Group.admits(self, piece: Piece) -> Bool {
-  // A piece is only turned away for its ware, or because there's no rim that they'd all lie on.
+pub fn Group.admits(self, other: Group) -> Bool {
+  // Pieces are only turned away for their ware, or because there's no rim that they'd all lie on.
   claim every diameter: Diameter {
-    if @ware == piece.ware and could_lie_on(@pieces + [piece], diameter) { result }
+    if @ware == other.ware and could_lie_on(@pieces + other.pieces, diameter) { result }
   }
 
-  high = min(@band.high, piece.band.high)
-  @ware == piece.ware
-    and max(@band.low, piece.band.low) <= high
-    and @length + piece.length <= circumference(high)
+  high = min(@band.high, other.band.high)
+  @ware == other.ware
+    and max(@band.low, other.band.low) <= high
+    and @length + other.length <= circumference(high)
 }
 
-fn Group.add(edit self, piece: Piece) {
-  proved require @admits(piece)
-  claim @pieces == old @pieces + [piece]
-  claim every other: Piece {
+pub fn Group.is_rival_of(self, other: Group, rivals: Rivals) -> Bool {
+  @pieces.any(own => other.pieces.any(piece => rivals.keep_apart(own.id, piece.id)))
+}
+
+fn Group.add(edit self, added: Group) {
+  proved require @admits(added)
+  claim @pieces == old @pieces + added.pieces
+  claim every other: Group {
     if @admits(other) { (old self).admits(other) }
   }
 
-  @band = Band { low: max(@band.low, piece.band.low), high: min(@band.high, piece.band.high) }
-  @length += piece.length
-  @pieces.push(piece)
+  @band = Band { low: max(@band.low, added.band.low), high: min(@band.high, added.band.high) }
+  @length += added.length
+  @pieces.extend(added.pieces)
 }
 
 // The diameters that the vessel could have had: those that every piece allows, and that are wide
@@ -151,45 +167,52 @@ pub proof fn one_place_is_one_group(groups: [Group], id: Int) {
   if groups.size > 0 { one_place_is_one_group(groups[..groups.size - 1], id) }
 }
 
-// No vessel is counted twice: each group has a piece that no earlier group could take.
-pub spec fn are_distinct(groups: [Group]) -> Bool {
+// No vessel is counted twice: two groups that could be merged are only apart for a mark.
+pub spec fn are_distinct(groups: [Group], rivals: Rivals) -> Bool {
   every later in 0..groups.size {
-    every earlier in 0..later { not groups[earlier].admits(groups[later].pieces[0]) }
+    every earlier in 0..later {
+      not groups[earlier].admits(groups[later])
+        or groups[earlier].is_rival_of(groups[later], rivals)
+    }
   }
 }
 
-// Puts each piece in the newest group that admits it, or else in a new one. The order decides how
-// many groups there are, but no order can break a rule.
-pub fn gather(pieces: [Piece]) -> List<Group> {
-  claim every id: Int { places(result, id) == copies(pieces, id) }
-  claim every group in result {
-    every piece in group.pieces { pieces.has(piece) }
-  }
-
-  claim are_distinct(result)
+// Adds each lot to the newest group that admits it and isn't its rival, or else starts a new one.
+// The order decides how many groups there are, but no order can break a rule.
+pub fn gather(lots: [Group], rivals: Rivals) -> List<Group> {
+  claim every id: Int { places(result, id) == places(lots, id) }
+  claim every group in result { is_made_of(group, lots) }
+  claim are_distinct(result, rivals)
 
   var groups = List<Group>()
-  for piece in pieces {
-    invariant every group in groups {
-      every member in group.pieces { pieces.has(member) }
-    }
+  for lot in lots {
+    invariant every group in groups { is_made_of(group, lots) }
 
-    place(edit groups, piece)
+    place(edit groups, lot, rivals)
   }
 
   groups
 }
 
-fn place(edit groups: List<Group>, piece: Piece) {
-  proved require are_distinct(groups)
-  claim are_distinct(groups)
+// Each of its pieces came in one of the lots, along with all the rest of that lot.
+pub spec fn is_made_of(group: Group, lots: [Group]) -> Bool {
+  every piece in group.pieces {
+    any lot in lots {
+      lot.pieces.has(piece) and lot.pieces.all(other => group.pieces.has(other))
+    }
+  }
+}
+
+fn place(edit groups: List<Group>, lot: Group, rivals: Rivals) {
+  proved require are_distinct(groups, rivals)
+  claim are_distinct(groups, rivals)
   claim every id: Int {
-    places(groups, id) == places(old groups, id) + if id == piece.id { 1 } else { 0 }
+    places(groups, id) == places(old groups, id) + copies(lot.pieces, id)
   }
 
-  match groups.find_last_where(group => group.admits(piece)) {
-    some(at) => groups[at].add(piece)
-    none => groups.push(Group.of(piece))
+  match groups.find_last_where(group => group.admits(lot) and not group.is_rival_of(lot, rivals)) {
+    some(at) => groups[at].add(lot)
+    none => groups.push(lot)
   }
 }
 

@@ -1,12 +1,14 @@
+import ../helpers { gathered }
+
 fn piece(id: Int, low: Mm, high: Mm, length: Mm, ware: Str = "haji") -> Piece {
   Piece { id, ware, band: Band { low, high }, length, reading: low }
 }
 
 fn ids(pieces: [Piece]) -> List<List<Int>> {
-  gather(pieces).map(group => group.pieces.map(member => member.id))
+  gathered(pieces).map(group => group.pieces.map(member => member.id))
 }
 
-test "no pieces make no groups" { expect gather([]).is_empty() }
+test "no pieces make no groups" { expect gathered([]).is_empty() }
 
 test "pieces whose bands just touch share that one diameter" {
   expect ids([piece(1, 90.0, 100.0, 50.0), piece(2, 100.0, 120.0, 50.0)]) == [[1, 2]]
@@ -28,7 +30,7 @@ test "a group can fill its circle, and no more" {
 }
 
 test "a crowded rim is wider than its pieces' readings" {
-  group = gather([piece(1, 80.0, 110.0, 200.0), piece(2, 80.0, 130.0, 114.1)])[0]
+  group = gathered([piece(1, 80.0, 110.0, 200.0), piece(2, 80.0, 130.0, 114.1)])[0]
   expect group.possible() == Band { low: 100.0, high: 110.0 }
   expect group.diameter() == 100.0 and group.share() == 100.0
 }
@@ -36,7 +38,7 @@ test "a crowded rim is wider than its pieces' readings" {
 test "a longer piece counts for more in its group's diameter" {
   long = Piece { ..piece(1, 90.0, 130.0, 90.0), reading: 100.0 }
   short = Piece { ..piece(2, 90.0, 130.0, 30.0), reading: 120.0 }
-  group = gather([long, short])[0]
+  group = gathered([long, short])[0]
   expect group.diameter() == 105.0 and group.share() == 36.3
 }
 

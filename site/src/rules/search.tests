@@ -1,5 +1,5 @@
 import random
-import ./grouping { gather }
+import ../helpers { gathered }
 import ./lengths { Band }
 
 fn piece(id: Int, low: Mm, high: Mm, length: Mm, ware: Str = "haji") -> Piece {
@@ -8,7 +8,8 @@ fn piece(id: Int, low: Mm, high: Mm, length: Mm, ware: Str = "haji") -> Piece {
 
 fn grouped(pieces: [Piece], steps: Int = most_steps) -> List<List<Int>> {
   ranks = propose(pieces, steps: steps).ranks
-  gather(pieces.sorted_by(it => ranks[it.id])).map(group => group.pieces.map(it => it.id).sorted())
+  gathered(pieces.sorted_by(it => ranks[it.id]))
+    .map(group => group.pieces.map(it => it.id).sorted())
 }
 
 // A rim holds 314.1. Taken longest first, these need three, but 140 + 90 + 84 leaves one more.
