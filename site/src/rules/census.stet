@@ -1,7 +1,7 @@
 // Goes from a tray of points to a count of vessels.
 import ./counting { Count }
 import ./entry { Entry }
-import ./fewest { takes_at_least }
+import ./fewest { none_has_under }
 import ./grouping { Group, Piece, are_distinct, copies, places }
 import ./rivals { Rivals }
 import ./ruling { Ruling, Verdict }
@@ -29,7 +29,7 @@ pub type Census {
   }
 
   claim are_distinct(@groups, @rivals)
-  claim takes_at_least(measurable(@entries), @lower_end)
+  claim none_has_under(measurable(@entries), @verdicts, @lower_end)
 
 pub spec fn measurable(entries: [Entry]) -> [Piece] { entries.filter_map(entry => entry.piece) }
 
@@ -90,8 +90,8 @@ fn pieces_of(entries: [Entry]) -> List<Piece> {
 // The fewest vessels that there could be. It's under `groups.size` only if the search was cut
 // short.
 pub fn Census.floor(self) -> Int {
-  // No grouping that keeps the rules has fewer vessels.
-  claim takes_at_least(measurable(@entries), result)
+  // No grouping that keeps the rules and the marks in force has fewer vessels.
+  claim none_has_under(measurable(@entries), @verdicts, result)
 
   // So the count's two ends are in order, and where they meet, the groups are the fewest.
   claim result <= @groups.size
@@ -102,7 +102,6 @@ pub fn Census.floor(self) -> Int {
     its_group_has_it(self, piece)
   }
 
-  proof fewest.groups_are_a_grouping(@groups, measurable(@entries))
   @lower_end
 }
 

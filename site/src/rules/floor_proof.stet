@@ -11,17 +11,17 @@ spec fn pots_between(pots: [Pot], bottom: Int, top: Int) -> Int {
 }
 
 // Any grouping has this many pots that are no wider than `top`.
-spec fn is_floor_up_to(pieces: [Piece], top: Int, count: Int) -> Bool {
+spec fn is_floor_up_to(pieces: [Piece], rivals: Rivals, top: Int, count: Int) -> Bool {
   opaque
 
   every pots: List<Pot> {
-    if is_grouping(pots, pieces) { count <= pots_between(pots, 0, top) }
+    if is_grouping(pots, pieces, rivals) { count <= pots_between(pots, 0, top) }
   }
 }
 
-spec fn are_floors(floors: [Int], pieces: [Piece]) -> Bool {
+spec fn are_floors(floors: [Int], pieces: [Piece], rivals: Rivals) -> Bool {
   floors.size == pieces.size + 1 and every count, floor in floors {
-    floor == 0 or is_floor_up_to(pieces, top_of_first(pieces, count), floor)
+    floor == 0 or is_floor_up_to(pieces, rivals, top_of_first(pieces, count), floor)
   }
 }
 
@@ -49,8 +49,8 @@ proof fn shares_are_within_lengths(pieces: [Piece], diameter: lengths.Diameter) 
   prove least_share(last) * circumference(diameter).units <= last.length.units * whole_rim
 }
 
-proof fn a_pot_holds_one_rim(pot: Pot) {
-  require pot.keeps_the_rules()
+proof fn a_pot_holds_one_rim(pot: Pot, rivals: Rivals) {
+  require pot.keeps_the_rules(rivals)
 
   claim pot.pieces.sum(least_share) <= whole_rim
 
@@ -59,8 +59,14 @@ proof fn a_pot_holds_one_rim(pot: Pot) {
 }
 
 // The pieces of a stretch can only be in the pots whose diameters are in it.
-proof fn a_stretch_fills_its_pots(stretch: [Piece], pots: [Pot], bottom: Int, top: Int) {
-  require stretch.all_distinct(piece => piece.id) and is_grouping(pots, stretch)
+proof fn a_stretch_fills_its_pots(
+  stretch: [Piece],
+  rivals: Rivals,
+  pots: [Pot],
+  bottom: Int,
+  top: Int,
+) {
+  require stretch.all_distinct(piece => piece.id) and is_grouping(pots, stretch, rivals)
   require every piece in stretch {
     bottom < piece.band.low.units and piece.band.high.units <= top
   }
@@ -75,11 +81,11 @@ proof fn a_stretch_fills_its_pots(stretch: [Piece], pots: [Pot], bottom: Int, to
     stretch.filter(piece => not pot.pieces.has(piece)),
   )
   prove stretch.sum(least_share) == inside.sum(least_share) + outside.sum(least_share)
-  a_stretch_fills_its_pots(outside, pots[..pots.size - 1], bottom, top)
+  a_stretch_fills_its_pots(outside, rivals, pots[..pots.size - 1], bottom, top)
   if inside.size > 0 {
     // This pot has a piece of the stretch, so it's one of those that are counted.
     prove bottom < pot.diameter.units <= top
-    a_pot_holds_one_rim(pot)
+    a_pot_holds_one_rim(pot, rivals)
     grouping.no_more_than_the_pieces(
       inside,
       piece => piece.id,
@@ -90,22 +96,28 @@ proof fn a_stretch_fills_its_pots(stretch: [Piece], pots: [Pot], bottom: Int, to
   }
 }
 
-proof fn a_stretch_adds_to_a_floor(pieces: [Piece], start: Int, end: Int, floor: Int) {
+proof fn a_stretch_adds_to_a_floor(
+  pieces: [Piece],
+  rivals: Rivals,
+  start: Int,
+  end: Int,
+  floor: Int,
+) {
   require is_lined_up(pieces) and 0 <= start < end <= pieces.size
-  require floor == 0 or is_floor_up_to(pieces, top_of_first(pieces, start), floor)
+  require floor == 0 or is_floor_up_to(pieces, rivals, top_of_first(pieces, start), floor)
 
   spec bottom = top_of_first(pieces, start)
   spec top = top_of_first(pieces, end)
   spec added = shares_above(pieces[start..end], bottom).ceil_div(whole_rim)
-  claim is_floor_up_to(pieces, top, floor + added)
+  claim is_floor_up_to(pieces, rivals, top, floor + added)
 
   stretch = pieces[start..end].filter(piece => piece.band.low.units > bottom)
   prove stretch.sum(least_share) == shares_above(pieces[start..end], bottom)
   prove stretch.all_distinct(piece => piece.id)
   prove every pots: List<Pot> {
-    if is_grouping(pots, pieces) { floor + added <= pots_between(pots, 0, top) }
+    if is_grouping(pots, pieces, rivals) { floor + added <= pots_between(pots, 0, top) }
   } by {
-    a_stretch_fills_its_pots(stretch, pots, bottom, top)
+    a_stretch_fills_its_pots(stretch, rivals, pots, bottom, top)
     prove pots_between(pots, 0, top)
       == pots_between(pots, 0, bottom) + pots_between(pots, bottom, top)
   }

@@ -1,5 +1,5 @@
 import random
-import ../helpers { gathered }
+import ../helpers { gathered, no_rivals }
 import ./lengths { Band }
 
 fn piece(id: Int, low: Mm, high: Mm, length: Mm, ware: Str = "haji") -> Piece {
@@ -7,7 +7,7 @@ fn piece(id: Int, low: Mm, high: Mm, length: Mm, ware: Str = "haji") -> Piece {
 }
 
 fn grouped(pieces: [Piece], steps: Int = most_steps) -> List<List<Int>> {
-  ranks = propose(pieces, steps: steps).ranks
+  ranks = propose(pieces, no_rivals(), steps: steps).ranks
   gathered(pieces.sorted_by(it => ranks[it.id]))
     .map(group => group.pieces.map(it => it.id).sorted())
 }
@@ -21,7 +21,7 @@ fn tight_pieces() -> List<Piece> {
 test "it finds a packing that taking the first rim with room would miss" {
   expect grouped(tight_pieces(), steps: 0).size == 3
   expect grouped(tight_pieces()).size == 2
-  expect propose(tight_pieces()).floors["haji"] == 2
+  expect propose(tight_pieces(), no_rivals()).floors["haji"] == 2
 }
 
 test "a vague piece joins the vessel that's nearest to its own reading" {
@@ -69,21 +69,24 @@ test "the count is the fewest that any division gives" (few: Few) {
   pieces = pieces_of(few)
   expected = fewest([], pieces)
   expect grouped(pieces).size == expected
-  expect propose(pieces).floors["haji"] == expected
+  expect propose(pieces, no_rivals()).floors["haji"] == expected
 }
 
 test "a search that's cut short still has the true count between its floor and its answer" (
   few: Few,
 ) {
   pieces = pieces_of(few)
-  expect propose(pieces, steps: 0).floors["haji"]
+  expect propose(pieces, no_rivals(), steps: 0).floors["haji"]
     <= fewest([], pieces)
     <= grouped(pieces, steps: 0).size
 }
 
 // The two ends of the count, as the page would give them.
 fn ends(pieces: [Piece], steps: Int) -> (Int, Int) {
-  (propose(pieces, steps: steps).floors.values().sum(), grouped(pieces, steps: steps).size)
+  (
+    propose(pieces, no_rivals(), steps: steps).floors.values().sum(),
+    grouped(pieces, steps: steps).size,
+  )
 }
 
 type Budget = Int where 0 <= it <= 40
@@ -145,7 +148,8 @@ test "the order that's proposed gathers into no more groups than the search foun
   steps: Budget,
 ) {
   pieces = broken_pots(seed, pots).filter(it => it.ware == "haji")
-  var search = Search(pieces, steps)
+  rivals = no_rivals()
+  var search = Search(pieces, rivals, steps)
   search.seat_from(0)
   expect grouped(pieces, steps: steps).size <= search.best_count
 }

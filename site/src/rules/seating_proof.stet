@@ -3,27 +3,37 @@
 part of search
 
 spec fn seated(rims: [Rim], seat: Int, piece: Piece) -> [Rim] {
-  require 0 <= seat < rims.size and rims[seat].takes(piece)
+  require 0 <= seat < rims.size and piece.length <= rims[seat].room
 
-  rims.with_item_at(seat, Rim { ..rims[seat], room: rims[seat].room - piece.length })
+  rims.with_item_at(seat, Rim {
+    ..rims[seat],
+    room: rims[seat].room - piece.length,
+    ids: rims[seat].ids + [piece.id],
+  })
 }
 
 spec fn opened(rims: [Rim], opener: Size, piece: Piece) -> [Rim] {
   rims + [
-    Rim { opener, diameter: piece.band.high, room: circumference(piece.band.high) - piece.length },
+    Rim {
+      opener,
+      diameter: piece.band.high,
+      room: circumference(piece.band.high) - piece.length,
+      ids: [piece.id],
+    },
   ]
 }
 
 // Whether the pieces from `next` on can be seated, with no more than `count` rims in all.
-spec fn can_seat(pieces: [Piece], next: Int, rims: [Rim], count: Int) -> Bool {
+spec fn can_seat(pieces: [Piece], rivals: Rivals, next: Int, rims: [Rim], count: Int) -> Bool {
   decreases pieces.size - next
 
   claim if result { rims.size <= count }
 
   if not (0 <= next < pieces.size) { return rims.size <= count }
   piece = pieces[next]
-  can_seat(pieces, next + 1, opened(rims, next, piece), count) or any seat in 0..rims.size {
-    rims[seat].takes(piece) and can_seat(pieces, next + 1, seated(rims, seat, piece), count)
+  can_seat(pieces, rivals, next + 1, opened(rims, next, piece), count) or any seat in 0..rims.size {
+    rims[seat].takes(piece, rivals)
+      and can_seat(pieces, rivals, next + 1, seated(rims, seat, piece), count)
   }
 }
 
@@ -34,15 +44,18 @@ spec fn length_for(pot: Pot, rest: [Piece]) -> Int {
 }
 
 // The rim would take all of the pot's pieces that are still to come.
-spec fn stands_for(rim: Rim, pot: Pot, rest: [Piece]) -> Bool {
+spec fn stands_for(rim: Rim, pot: Pot, rest: [Piece], rivals: Rivals) -> Bool {
   length_for(pot, rest) <= rim.room.units and every piece in rest {
-    if pot.pieces.has(piece) { piece.band.has(rim.diameter) }
+    if pot.pieces.has(piece) {
+      piece.band.has(rim.diameter) and rim.ids.all(id => not rivals.has(piece.id, id))
+    }
   }
 }
 
 // Each rim stands for one of the pots that are `begun`. A piece of any other pot opens a rim.
 proof fn follow_the_pots(
   pieces: [Piece],
+  rivals: Rivals,
   next: Int,
   rims: [Rim],
   begun: [Pot],
@@ -51,21 +64,23 @@ proof fn follow_the_pots(
 ) {
   require is_lined_up(pieces) and 0 <= next <= pieces.size
   require rims.size == begun.size and begun.size + others.size <= count
-  require every seat, rim in rims { stands_for(rim, begun[seat], pieces[next..]) }
-  require every pot in others { pot.keeps_the_rules() }
+  require every seat, rim in rims { stands_for(rim, begun[seat], pieces[next..], rivals) }
+  require every pot in begun { pot.keeps_the_rules(rivals) }
+  require every pot in others { pot.keeps_the_rules(rivals) }
   require every piece in pieces[next..] { is_in_one(piece, begun) or is_in_one(piece, others) }
   decreases pieces.size - next
 
-  claim can_seat(pieces, next, rims, count)
+  claim can_seat(pieces, rivals, next, rims, count)
 
   if next == pieces.size { return }
   piece = pieces[next]
   if begun.find_where(pot => pot.pieces.has(piece)) is some(seat) {
-    follow_the_pots(pieces, next + 1, seated(rims, seat, piece), begun, others, count)
+    follow_the_pots(pieces, rivals, next + 1, seated(rims, seat, piece), begun, others, count)
   } else if others.find_where(pot => pot.pieces.has(piece)) is some(at) {
-    a_new_rim_stands_for_its_pot(others[at], pieces, next)
+    a_new_rim_stands_for_its_pot(others[at], pieces, rivals, next)
     follow_the_pots(
       pieces,
+      rivals,
       next + 1,
       opened(rims, next, piece),
       begun + [others[at]],
@@ -80,13 +95,18 @@ spec fn is_in_one(piece: Piece, pots: [Pot]) -> Bool {
 }
 
 // The pot is no wider than the top of its first piece's band, and the later bands reach up to that.
-proof fn a_new_rim_stands_for_its_pot(pot: Pot, pieces: [Piece], next: Int) {
+proof fn a_new_rim_stands_for_its_pot(pot: Pot, pieces: [Piece], rivals: Rivals, next: Int) {
   require is_lined_up(pieces) and 0 <= next < pieces.size
-  require pot.keeps_the_rules() and pot.pieces.has(pieces[next])
+  require pot.keeps_the_rules(rivals) and pot.pieces.has(pieces[next])
 
   spec top = pieces[next].band.high
-  spec rim = Rim { opener: next, diameter: top, room: circumference(top) }
-  claim stands_for(Rim { ..rim, room: rim.room - pieces[next].length }, pot, pieces[next + 1..])
+  spec rim = Rim { opener: next, diameter: top, room: circumference(top), ids: [pieces[next].id] }
+  claim stands_for(
+    Rim { ..rim, room: rim.room - pieces[next].length },
+    pot,
+    pieces[next + 1..],
+    rivals,
+  )
 
   grouping.no_more_than_the_pieces(
     pieces[next..],
@@ -99,18 +119,18 @@ proof fn a_new_rim_stands_for_its_pot(pot: Pot, pieces: [Piece], next: Int) {
 
 proof fn the_best_seating_is_the_fewest(search: Search) {
   require every count: Int {
-    if count >= search.floor and can_seat(search.pieces, 0, search.rims, count) {
+    if count >= search.floor and can_seat(search.pieces, search.rivals, 0, search.rims, count) {
       search.best_count <= count
     }
   }
 
   require search.rims.is_empty()
 
-  claim takes_at_least(search.pieces, search.best_count)
+  claim takes_at_least(search.pieces, search.rivals, search.best_count)
 
   prove every pots: List<Pot> {
-    if is_grouping(pots, search.pieces) { search.best_count <= pots.size }
+    if is_grouping(pots, search.pieces, search.rivals) { search.best_count <= pots.size }
   } by {
-    follow_the_pots(search.pieces, 0, search.rims, [], pots, pots.size)
+    follow_the_pots(search.pieces, search.rivals, 0, search.rims, [], pots, pots.size)
   }
 }
