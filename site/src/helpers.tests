@@ -150,3 +150,8 @@ pub fn no_rivals() -> Rivals { Rivals([], Chains([])) }
 pub fn gathered(pieces: [Piece]) -> List<Group> {
   gather(pieces.map(piece => Group.of([piece])), no_rivals())
 }
+
+// Adds this many like fragments of Haji, and returns their ids.
+pub fn add_alike(edit tray: Tray, count: Int, points: [Spot]) -> ignorable List<Int> {
+  List.filled_by(count, _ => tray.add("F{tray.fragments.size + 1}", "Haji", spots: points))
+}

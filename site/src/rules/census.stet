@@ -57,7 +57,7 @@ pub fn Census.of(tray: Tray) -> Census {
   Ruling { verdicts, chains } =
     Ruling.on(tray.marks, tray.fragments.map(fragment => fragment.id), pieces)
   rivals = Rivals(tray.marks, chains)
-  Count { groups, floor } = Count.of(pieces, rivals)
+  Count { groups, floor } = Count.of(pieces, verdicts, rivals)
   Census { entries, verdicts, groups, rivals, lower_end: floor }
 }
 

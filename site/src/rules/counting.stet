@@ -2,6 +2,7 @@
 // group of its own, which is a "lot", and from then on it stays whole.
 import ./fewest { none_has_under }
 import ./grouping { Group, Piece, gather }
+import ./marks { Mark }
 import ./rivals { Rivals }
 import ./ruling { Verdict }
 import ./search
@@ -9,11 +10,30 @@ import ./search
 // No grouping has fewer vessels than `floor`.
 pub data Count { groups: List<Group>, floor: Int }
 
-pub fn Count.of(pieces: [Piece], rivals: Rivals, steps: Int = search.most_steps) -> Count {
+pub fn Count.of(
+  pieces: [Piece],
+  verdicts: [Verdict],
+  rivals: Rivals,
+  steps: Int = search.most_steps,
+) -> Count {
   lots = pieces.group_by(piece => rivals.chains.of(piece.id)).map((_, chain) => Group.of(chain))
   proposal = search.propose(lots.map(lot => as_one_piece(lot, rivals)), rivals, steps: steps)
   groups = gather(lots.sorted_by(lot => proposal.ranks[chain_of(lot, rivals)]), rivals)
-  Count { groups, floor: proposal.floors.values().sum() }
+  Count { groups, floor: max(proposal.floors.values().sum(), most_told_apart(pieces, verdicts)) }
+}
+
+// The most pieces that any one different-vessels mark has. The search counts each piece toward just
+// one of its marks, so it can fall short of this where they overlap.
+fn most_told_apart(pieces: [Piece], verdicts: [Verdict]) -> Int {
+  measurable = Set.of(pieces.map(piece => piece.id))
+  var most = 0
+  for verdict in verdicts {
+    if verdict.mark.kind == :different {
+      most = max(most, verdict.mark.ids.count(id => measurable.has(id)))
+    }
+  }
+
+  most
 }
 
 fn chain_of(lot: Group, rivals: Rivals) -> Int { rivals.chains.of(lot.pieces[0].id) }

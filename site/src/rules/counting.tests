@@ -1,5 +1,5 @@
 import random
-import ../helpers { four_marked, lettered, marked, rim }
+import ../helpers { add_alike, four_marked, lettered, marked, quarter, rim }
 import ./census { Census }
 import ./entry { Entry }
 import ./marks { Kind, Mark }
@@ -40,6 +40,25 @@ test "the count is the fewest that keeps the marks" {
   tray = marked(lettered("ABCD"), [(:different, "AC"), (:different, "CD"), (:different, "BD")])
   expect vessels(tray) == ["AD", "BC"] and ends(tray) == (2, 2)
   expect vessels(four_marked()) == ["AB", "C", "D"] and ends(four_marked()) == (3, 3)
+}
+
+test "like fragments that are all marked different are a vessel each, with no range" {
+  (count, before) = each((30, (8, 8)), (500, (118, 125)))
+  var tray = Tray()
+  ids = add_alike(edit tray, count, quarter())
+  expect ends(tray) == before
+  tray.add_mark(Mark { kind: :different, ids })
+  expect ends(tray) == (count, count)
+}
+
+test "bowls that are told apart add to the jars of their ware, though the search can't finish" {
+  var tray = Tray()
+  bowls = add_alike(edit tray, 29, quarter())
+  add_alike(edit tray, 20, rim(100.0, 60.0))
+  jars = add_alike(edit tray, 5, rim(300.0, 90.0))
+  add_alike(edit tray, 1, rim(500.0, 90.0))
+  for ids in [bowls, jars] { tray.add_mark(Mark { kind: :different, ids }) }
+  expect ends(tray) == (35, 35)
 }
 
 // What follows is a slow model, from the ticket's words.
@@ -138,8 +157,12 @@ test "the refusals, the marks set aside, the groups and the count are the slow m
   expected = fewest([], pieces, in_force)
   expect (census.floor(), census.groups.size) == (expected, expected)
   for steps in [0, 5, search.most_steps] {
-    count = Count.of(pieces, census.rivals, steps: steps)
+    count = Count.of(pieces, census.verdicts, census.rivals, steps: steps)
     expect count.floor <= expected
+    for mark in tray.marks {
+      expect mark.kind == :same or pieces.count(piece => mark.ids.has(piece.id)) <= count.floor
+    }
+
     expect keeps_all(count.groups.map(group => group.pieces), pieces, in_force)
   }
 }

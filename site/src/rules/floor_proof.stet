@@ -122,3 +122,64 @@ proof fn a_stretch_adds_to_a_floor(
       == pots_between(pots, 0, bottom) + pots_between(pots, bottom, top)
   }
 }
+
+spec fn marked_above(stretch: [Piece], rivals: Rivals, mark: Int, bottom: Int) -> Int {
+  stretch.count(piece => piece.band.low.units > bottom and rivals.largest_mark(piece.id) == mark)
+}
+
+// No pot has two of the pieces in one mark.
+proof fn rivals_have_a_pot_each(
+  stretch: [Piece],
+  rivals: Rivals,
+  mark: Int,
+  pots: [Pot],
+  bottom: Int,
+  top: Int,
+) {
+  require stretch.all_distinct(piece => piece.id) and is_grouping(pots, stretch, rivals)
+  require every piece in stretch {
+    bottom < piece.band.low.units
+      and piece.band.high.units <= top
+      and rivals.largest_mark(piece.id) == mark
+  }
+
+  decreases pots.size
+
+  claim stretch.size <= pots_between(pots, bottom, top)
+
+  pot = pots.last() else return
+  rest = pots[..pots.size - 1]
+  match stretch.find_where(piece => pot.pieces.has(piece)) {
+    some(at) => rivals_have_a_pot_each(stretch.without(at), rivals, mark, rest, bottom, top)
+    none => rivals_have_a_pot_each(stretch, rivals, mark, rest, bottom, top)
+  }
+}
+
+proof fn a_mark_adds_to_a_floor(
+  pieces: [Piece],
+  rivals: Rivals,
+  mark: Int,
+  start: Int,
+  end: Int,
+  floor: Int,
+) {
+  require is_lined_up(pieces) and 0 <= start < end <= pieces.size
+  require floor == 0 or is_floor_up_to(pieces, rivals, top_of_first(pieces, start), floor)
+
+  spec bottom = top_of_first(pieces, start)
+  spec top = top_of_first(pieces, end)
+  spec added = marked_above(pieces[start..end], rivals, mark, bottom)
+  claim is_floor_up_to(pieces, rivals, top, floor + added)
+
+  stretch = pieces[start..end].filter(
+    piece => piece.band.low.units > bottom and rivals.largest_mark(piece.id) == mark
+  )
+  prove stretch.all_distinct(piece => piece.id)
+  prove every pots: List<Pot> {
+    if is_grouping(pots, pieces, rivals) { floor + added <= pots_between(pots, 0, top) }
+  } by {
+    rivals_have_a_pot_each(stretch, rivals, mark, pots, bottom, top)
+    prove pots_between(pots, 0, top)
+      == pots_between(pots, 0, bottom) + pots_between(pots, bottom, top)
+  }
+}

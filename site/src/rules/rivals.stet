@@ -3,7 +3,12 @@ import ./marks { Chains, Mark }
 
 // The search asks about millions of pairs, so each answer is in a table, by the chains' numbers.
 // The row of a chain that's in no such mark is empty.
-pub type Rivals { pub readonly chains: Chains, table: List<List<Bool>> }
+pub type Rivals { pub readonly chains: Chains, table: List<List<Bool>>, largest: List<Int?> }
+  claim every one, mark in @largest {
+    every other, its_mark in @largest {
+      if one != other and mark is not none and mark == its_mark { is_set(@table, one, other) }
+    }
+  }
 
 pub spec fn are_marked_apart(marks: [Mark], chains: Chains, one: Int, other: Int) -> Bool {
   one != other and any mark in marks {
@@ -22,12 +27,13 @@ pub fn Rivals.new(marks: [Mark], chains: Chains) -> Rivals {
   }
 
   size = chains.numbers.size
-  reaches = marks.filter_map(mark => {
-    if mark.kind == :different { some(chains.reached_by(mark.ids)) } else { none }
-  })
-
+  reaches = marks
+    .filter(mark => mark.kind == :different)
+    .sorted_by(mark => -mark.ids.size)
+    .map(mark => chains.reached_by(mark.ids))
   table = List.filled_by(size, one => row_of(one, reaches, size))
-  Rivals { chains, table }
+  largest = List.filled_by(size, one => reaches.find_where(reach => reach[one]))
+  Rivals { chains, table, largest }
 }
 
 fn row_of(one: Int, reaches: [List<Bool>], size: Size) -> List<Bool> {
@@ -40,9 +46,16 @@ fn row_of(one: Int, reaches: [List<Bool>], size: Size) -> List<Bool> {
   List.filled_by(size, other => one != other and own.any(at => reaches[at][other]))
 }
 
-pub fn Rivals.has(self, one: Int, other: Int) -> Bool {
-  0 <= one < @table.size and 0 <= other < @table[one].size and @table[one][other]
+fn is_set(table: [List<Bool>], row: Int, column: Int) -> Bool {
+  0 <= row < table.size and 0 <= column < table[row].size and table[row][column]
 }
+
+pub fn Rivals.has(self, one: Int, other: Int) -> Bool { is_set(@table, one, other) }
+
+pub fn Rivals.count(self, chain: Int) -> Int { @table[chain].count(is_rival => is_rival) }
+
+// A number for the largest different-vessels mark that a chain is in.
+pub fn Rivals.largest_mark(self, chain: Int) -> Int? { try @largest.get(chain) }
 
 // This takes the ids of two fragments, and not their chains' numbers.
 pub fn Rivals.keep_apart(self, one: Int, other: Int) -> Bool {

@@ -157,7 +157,8 @@ fn Search.order(self) -> List<Int> {
 const whole_rim = 1_000_000
 
 // The pieces whose bands lie inside a stretch of diameters need as many rims as their shares add
-// up to, and stretches that don't overlap can't share a rim. This finds the best such stretches.
+// up to, and as there are of them in one different-vessels mark. Stretches that don't overlap can't
+// share a rim. This finds the best such stretches.
 fn floor_of(pieces: [Piece], rivals: Rivals) -> Int {
   proved require is_lined_up(pieces)
   claim takes_at_least(pieces, rivals, result)
@@ -165,18 +166,28 @@ fn floor_of(pieces: [Piece], rivals: Rivals) -> Int {
   // floors[n] is the floor for the first n pieces.
   var floors = List.filled(pieces.size + 1, 0)
   for start in 0..pieces.size {
-    var shares = 0
+    var shares = 0, marked = Map<Int, Int>()
     for at in start..pieces.size {
       invariant are_floors(floors, pieces, rivals)
       invariant shares == shares_above(pieces[start..at], top_of_first(pieces, start))
+      invariant every mark: Int {
+        (marked.get(mark) else 0)
+          == marked_above(pieces[start..at], rivals, mark, top_of_first(pieces, start))
+      }
 
       piece = pieces[at]
+      var apart = 0
       if start == 0 or piece.band.low > pieces[start - 1].band.high {
         shares += piece.length.units * whole_rim / circumference(piece.band.high).units
+        if rivals.largest_mark(piece.id) is some(mark) {
+          apart = (marked.get(mark) else 0) + 1
+          marked[mark] = apart
+          proof a_mark_adds_to_a_floor(pieces, rivals, mark, start, at + 1, floors[start])
+        }
       }
 
       proof a_stretch_adds_to_a_floor(pieces, rivals, start, at + 1, floors[start])
-      floors[at + 1] = max(floors[at + 1], floors[start] + shares.ceil_div(whole_rim))
+      floors[at + 1] = max(floors[at + 1], floors[start] + max(apart, shares.ceil_div(whole_rim)))
     }
   }
 
