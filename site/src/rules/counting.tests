@@ -61,6 +61,14 @@ test "bowls that are told apart add to the jars of their ware, though the search
   expect ends(tray) == (35, 35)
 }
 
+test "the count doesn't depend on where in the tray the fragments that are told apart are" {
+  var tray = Tray()
+  from = each(0, 10, 20)
+  ids = add_alike(edit tray, 30, quarter())
+  tray.add_mark(Mark { kind: :different, ids: ids[from..from + 10] })
+  expect ends(tray) == (10, 10)
+}
+
 // What follows is a slow model, from the ticket's words.
 
 fn chained_to(id: Int, made: [Mark]) -> List<Int> {
