@@ -36,6 +36,9 @@ html, body { background: var(--desk) }
 .findings > section + section { border-top: 1px solid var(--rule) }
 .findings h3 { margin: 0 0 .2rem; font: 600 .75rem/1.4 var(--font-sans); letter-spacing: .06em; text-transform: uppercase; color: var(--muted-foreground) }
 
+/* A whole ware can be hundreds of chips. */
+.marking .multi-select { max-height: 9.5rem; overflow-y: auto }
+
 @media (max-width: 1100px) {
   .workshop { grid-template-columns: minmax(0, 1fr) 18rem; grid-template-rows: auto auto 1fr; grid-template-areas: "tray tray" "bench findings" "points findings" }
 }

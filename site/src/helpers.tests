@@ -22,6 +22,8 @@ pub fn open_on(tray: Tray) -> BrowserTab {
   tab
 }
 
+pub fn show_vessels(tab: BrowserTab) { tab.click(css("[role=tab]", showing: "Vessels")) }
+
 pub fn spots(pairs: [(F64, F64)]) -> List<Spot> {
   pairs.map(((x, y)) => Spot.near(Point { x, y }) else panic("this is off the sheet"))
 }

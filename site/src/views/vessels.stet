@@ -4,6 +4,7 @@ import ../rules/tally { Tally, Vessel, is_eve_above_count, tallies, whole_rims }
 import ../state/desk
 import ../state/screen
 import ./band_chart { Axis, BandChart, Legend }
+import ./marking { Marking }
 import ./ring { Ring }
 import ./words { count_text, reason_text }
 
@@ -12,6 +13,7 @@ pub view Vessels() {
 
   <div class="vessels">
     <Summary/>
+    if desk.tray.fragments.size >= 2 { <Marking wares={@wares.map(ware => ware.name)}/> }
     if not desk.census.groups.is_empty() {
       axis = Axis.over(desk.census.groups)
       <Shelf wares={@wares}/>
