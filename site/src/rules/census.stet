@@ -161,3 +161,10 @@ pub fn Census.undetermined(self) -> List<Entry> {
 
   @entries.filter(entry => entry.finding is :undetermined(_))
 }
+
+pub fn Census.set_aside(self) -> Int { @verdicts.count(verdict => verdict.objection is not none) }
+
+// A group's pieces, divided into those that her marks chain together. Any more is the page's guess.
+pub fn Census.chains_in(self, group: Group) -> List<List<Piece>> {
+  group.pieces.group_by(piece => @rivals.chains.of(piece.id)).values()
+}

@@ -8,6 +8,12 @@ header > small, li > small { text-align: end }
 
 .vessel { display: grid; grid-template-columns: var(--title) minmax(0, 1fr); align-items: center; padding: .5rem 1rem; border-top: 1px solid var(--rule) }
 .vessel p { display: grid; margin: 0; line-height: 1.35 }
+figure { margin: 0 0 0 -.6rem; padding-left: calc(.6rem - 2px); border-left: 2px solid transparent }
+figure + figure { margin-top: .4rem }
+figcaption { margin: 0; font-size: .78rem; color: var(--muted-foreground) }
+.guessed:has(figcaption) { border-left: 2px dotted var(--muted-foreground) }
+.joined { border-color: var(--good) }
+.joined figcaption { font-weight: 600; color: var(--good) }
 ul { list-style: none; margin: 0; padding: 0 }
 li { display: grid; grid-template-columns: var(--label) minmax(0, 1fr) var(--share); align-items: center; margin: 0 }
 li button { display: block; justify-self: start; max-width: 95%; min-height: 0; overflow: hidden; text-overflow: ellipsis; white-space: nowrap; font-size: .88rem }

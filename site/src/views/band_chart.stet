@@ -56,6 +56,9 @@ pub view BandChart(ware: Tally, axis: Axis) {
 
 view VesselRows(vessel: Vessel, axis: Axis) {
   live group = vessel.group
+  live chains = desk.census.chains_in(@group)
+  live joined = @chains.filter(chain => chain.size > 1)
+  live guessed = @chains.filter(chain => chain.size == 1).flatten()
 
   <div class="vessel">
     <p>
@@ -63,12 +66,31 @@ view VesselRows(vessel: Vessel, axis: Axis) {
       <small>{band_text(@group.possible())}</small>" "
       <small>"{@group.share()}% of its rim"</small>
     </p>
-    <ul>
-      for piece in @group.pieces key piece.id {
-        <PieceRow piece={piece} group={@group} axis={axis}/>
+    <div>
+      for at, chain in @joined key at {
+        <Rows class="joined" pieces={chain} group={@group} axis={axis}>
+          <figcaption>
+            "You put these together"
+            if at > 0 { ", and the page only guessed that they go with those above" }
+          </figcaption>
+        </Rows>
       }
-    </ul>
+      if not @guessed.is_empty() {
+        <Rows class="guessed" pieces={@guessed} group={@group} axis={axis}>
+          if @chains.size > 1 { <figcaption>"Only guessed by the page"</figcaption> }
+        </Rows>
+      }
+    </div>
   </div>
+}
+
+view Rows(pieces: List<Piece>, group: Group, axis: Axis, children: view(), ...figure) {
+  <figure ...>
+    children()
+    <ul>
+      for piece in pieces key piece.id { <PieceRow piece={piece} group={group} axis={axis}/> }
+    </ul>
+  </figure>
 }
 
 view PieceRow(piece: Piece, group: Group, axis: Axis) {

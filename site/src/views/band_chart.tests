@@ -1,5 +1,5 @@
 import test_tabs { BrowserTab, css }
-import ../helpers { bowl, open_mixed_tray, open_tray, spots }
+import ../helpers { bowl, lettered, marked, open_mixed_tray, open_on, open_tray, spots }
 
 with test_tabs
 
@@ -51,4 +51,20 @@ test "the bars are drawn at their diameters, and the vessel's is where they over
   expect percent(tab, css(bar), "left").is_near(at_100 + (low / 100.0).ln() * per_log, 0.01)
   expect percent(tab, css(bar), "width").is_near((high / low).ln() * per_log, 0.01)
   expect percent(tab, css("li:first-child .recorded"), "left").is_near(at_100, 0.01)
+}
+
+fn captioned(tab: BrowserTab) -> List<Text> { tab.texts(css(".vessel figcaption, .vessel button")) }
+
+test "a vessel tells the fragments that she put together from those that were guessed" {
+  tab = open_on(marked(lettered("ABCUW"), [(:same, "AU"), (:same, "UC"), (:same, "BW")]))
+  tab.click("Vessels 2")
+  expect captioned(tab)
+    == ["You put these together", "A", "C", "Only guessed by the page", "B", "W"]
+}
+
+test "two of her sets in one vessel aren't shown as one" {
+  tab = open_on(marked(lettered("ABCD"), [(:same, "AC"), (:same, "BD")]))
+  tab.click("Vessels 1")
+  second = "You put these together, and the page only guessed that they go with those above"
+  expect captioned(tab) == ["You put these together", "A", "C", second, "B", "D"]
 }

@@ -3,7 +3,7 @@
 h2 { margin: 0; font: 600 2.4rem/1.15 var(--font-heading); font-variant-numeric: lining-nums }
 h3 { margin: 0 0 .5rem; font: 600 1.25rem var(--font-heading) }
 .summary p { max-width: 38rem; margin: .3rem 0 0; color: var(--muted-foreground) }
-.summary .cut-short { color: var(--caution) }
+.summary .cut-short, .summary .set-aside { color: var(--caution) }
 .summary .totals p { max-width: 19rem; font-size: .8rem }
 dl { display: flex; gap: 1.75rem; margin: 0 }
 dt { font-size: .8rem; color: var(--muted-foreground); white-space: nowrap }

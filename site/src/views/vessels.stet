@@ -28,6 +28,7 @@ pub view Vessels() {
 
 view Summary() {
   live found = desk.census.groups.size
+  live set_aside = desk.census.set_aside()
   live measured = desk.census.entries.size - desk.census.undetermined().size
 
   <header class="summary">
@@ -40,9 +41,15 @@ view Summary() {
           "At least {count_text(desk.census)} {if @found == 1 { "vessel" } else { "vessels" }}"
         </h2>
         <p>
-          "Fragments are put together if they're of one ware, allow a common diameter, and fit round "
-          "one rim. They needn't really join, so there may have been more vessels."
+          "This is the fewest that the measurements and your marks allow. Where no mark decides, "
+          "fragments are put together if they're of one ware, allow a common diameter, and fit round "
+          "one rim. That's only a guess, so there may have been more vessels."
         </p>
+        if @set_aside > 0 {
+          <p class="set-aside">
+            "{@set_aside.with_noun("mark is", "marks are")} set aside, as the measurements disagree."
+          </p>
+        }
         if desk.census.floor() < @found {
           <p class="cut-short">
             "There were too many groupings to try them all. The best one found has {@found} vessels, "

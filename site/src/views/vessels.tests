@@ -1,5 +1,5 @@
 import test_tabs { BrowserTab, css, open_tab }
-import ../helpers { bowl, open_mixed_tray, open_tray, rim, spots }
+import ../helpers { bowl, lettered, marked, open_mixed_tray, open_on, open_tray, rim, spots }
 import ../rules/fragment { Spot }
 import ../rules/lengths { Percent }
 
@@ -159,4 +159,16 @@ test "what the EVE is can be read without a mouse" {
   expect tab.is_visible(
     "The EVE, or estimated vessel equivalents, is the Register's shares added up."
   )
+}
+
+test "the count says how many marks are set aside, if any" {
+  tab = open_on(marked(lettered("ABW"), [(:same, "AW"), (:same, "AB"), (:same, "BW")]))
+  tab.click("Vessels 2")
+  expect tab.texts(css(".summary .set-aside"))
+    == ["2 marks are set aside, as the measurements disagree."]
+  tab.click("Remove mark 3")
+  expect tab.texts(css(".summary .set-aside"))
+    == ["1 mark is set aside, as the measurements disagree."]
+  tab.type("Measuring error", "1")
+  expect tab.is_visible("Vessels 1") and tab.count(css(".summary .set-aside")) == 0
 }
