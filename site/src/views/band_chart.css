@@ -25,7 +25,7 @@ li button { display: block; justify-self: start; max-width: 95%; min-height: 0; 
 .allowed { min-width: 2px; height: .55rem; border-radius: 2px; background: var(--clay) }
 .recorded { width: 2px; height: .95rem; translate: -50%; background: var(--foreground) }
 
-.legend { display: flex; flex-wrap: wrap; justify-content: end; gap: .25rem 1.5rem; margin: 0 0 -.9rem; font-size: .85rem; color: var(--muted-foreground) }
+.legend { display: flex; flex-wrap: wrap; justify-content: end; gap: .25rem 1.5rem; margin: .6rem 1rem -.4rem; font-size: .85rem; color: var(--muted-foreground) }
 .legend > span { display: flex; align-items: center; gap: .45rem }
 .key.allowed { width: 1.6rem }
 .key.shared { width: .9rem; height: 1.1rem }

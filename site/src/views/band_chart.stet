@@ -43,6 +43,7 @@ fn Axis.ticks(self) -> List<(Int, F64)> {
 
 pub view BandChart(ware: Tally, axis: Axis) {
   <section class="ware clay-{Clay.of(ware.name).name}">
+    <Legend/>
     <header>
       <h3>{ware.name}" " <small>{ware.vessels.size.with_noun("vessel", "vessels")}</small></h3>
       <div class="axis" aria-hidden="true">
@@ -121,8 +122,9 @@ view Bar(band: Band, axis: Axis, ...span) {
   ></span>
 }
 
-pub view Legend() {
-  <p class="legend clay-haji">
+// Each ware has its own, so that the key is in the color of its bars.
+view Legend() {
+  <p class="legend">
     <span><span class="key allowed"></span>"What a fragment allows"</span>
     <span><span class="key recorded"></span>"Its recorded diameter"</span>
     <span><span class="key shared"></span>"What its vessel could be"</span>

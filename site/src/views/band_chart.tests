@@ -68,3 +68,10 @@ test "two of her sets in one vessel aren't shown as one" {
   second = "You put these together, and the page only guessed that they go with those above"
   expect captioned(tab) == ["You put these together", "A", "C", second, "B", "D"]
 }
+
+test "each ware's key takes its color from where its bars do" {
+  tab = open_mixed_tray()
+  tab.click("Vessels 4")
+  expect tab.count(css(".legend")) == 2
+  for clay in ["haji", "sue"] { expect tab.count(css(".clay-{clay} .key.allowed")) == 1 }
+}

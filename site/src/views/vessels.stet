@@ -3,7 +3,7 @@ import ../rules/lengths { to_float }
 import ../rules/tally { Tally, Vessel, is_eve_above_count, tallies, whole_rims }
 import ../state/desk
 import ../state/screen
-import ./band_chart { Axis, BandChart, Legend }
+import ./band_chart { Axis, BandChart }
 import ./marking { Marking }
 import ./ring { Ring }
 import ./words { count_text, reason_text }
@@ -17,7 +17,6 @@ pub view Vessels() {
     if not desk.census.groups.is_empty() {
       axis = Axis.over(desk.census.groups)
       <Shelf wares={@wares}/>
-      <Legend/>
       for ware in @wares {
         if not ware.vessels.is_empty() { <BandChart ware={ware} axis={axis}/> }
       }
