@@ -19,6 +19,7 @@ pub data Row {
   length: Mm? = none,
   share: Percent? = none,
   vessel: Int? = none,
+  marks: Text,
 }
 
 pub Row is fields.Fields
@@ -46,7 +47,8 @@ pub fn rows(census: Census) -> List<Row> {
     if row.vessel is some(number) { 1 <= number <= census.groups.size }
   }
 
-  census.entries.map(entry => row_of(entry, census))
+  cells = mark_cells(census)
+  census.entries.map(entry => row_of(entry, census, cells))
 }
 
 // Going by the register alone, the rows that have one vessel's number could be one pot: they're of
@@ -109,18 +111,39 @@ spec fn reports(row: Row, entry: Entry) -> Bool {
       and row.share == lengths.share(found.length, recorded)
       and row.vessel is not none
     :undetermined(_) => row.finding.starts_with("Undetermined")
-      and row == Row { id: row.id, label: row.label, ware: row.ware, finding: row.finding }
+      and row == Row {
+        id: row.id,
+        label: row.label,
+        ware: row.ware,
+        finding: row.finding,
+        marks: row.marks,
+      }
   }
 }
 
-fn row_of(entry: Entry, census: Census) -> Row {
+// For the id of each fragment that's marked, something like "same 1; different 2".
+fn mark_cells(census: Census) -> Map<Int, Text> {
+  var cells = Map<Int, Text>()
+  for verdict in census.verdicts {
+    aside = if verdict.objection is none { "" } else { " (set aside)" }
+    text = "{verdict.mark.kind.name} {verdict.number}{aside}"
+    for id in verdict.mark.ids {
+      if edit cells.get(id) is some(cell) { cell.add("; {text}") } else { cells[id] = text }
+    }
+  }
+
+  cells
+}
+
+fn row_of(entry: Entry, census: Census, cells: Map<Int, Text>) -> Row {
   fragment = entry.fragment
   finding = match entry.finding {
     :measured(_) => "Measured"
     :undetermined(reason) => "Undetermined: {reason_name(reason)}"
   }
 
-  named = Row { id: fragment.id, label: fragment.label, ware: fragment.ware, finding }
+  marks = cells.get(fragment.id) else ""
+  named = Row { id: fragment.id, label: fragment.label, ware: fragment.ware, finding, marks }
   piece = entry.piece else return named
   Row {
     ..named,
@@ -137,11 +160,12 @@ pub fn to_csv(census: Census) -> Text {
   var out = csv.Writer.for_people(',', columns: [:words, :words])
   out.write_row([
     "label", "ware", "finding", "error_mm", "narrowest_mm", "widest_mm", "recorded_mm",
-    "rim_length_mm", "share_percent", "vessel",
+    "rim_length_mm", "share_percent", "vessel", "marks",
   ])
 
+  cells = mark_cells(census)
   for entry in census.entries {
-    row = row_of(entry, census)
+    row = row_of(entry, census, cells)
     for text in [row.label, row.ware, row.finding, "{entry.error}"] { out.write_cell(text) }
     for length in [row.low, row.high, row.recorded, row.length] {
       out.write_cell(length?.text() else "")
@@ -149,6 +173,7 @@ pub fn to_csv(census: Census) -> Text {
 
     out.write_cell(row.share?.text() else "")
     out.write_cell(row.vessel.map(number => "{number}") else "")
+    out.write_cell(row.marks)
     out.end_row()
   }
 

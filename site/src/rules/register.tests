@@ -15,6 +15,7 @@ test "the download has each row's figures under their own headings" (finds: List
     expect file.get("rim_length_mm") == cell(row.length)
     expect file.get("share_percent") == cell(row.share)
     expect file.get("vessel") == (row.vessel.map(number => "{number}") else "")
+    expect file.get("marks") == row.marks
   }
 
   expect not file.next()

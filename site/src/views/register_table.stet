@@ -16,6 +16,7 @@ pub view RegisterTable() {
     data_table.column("length", "Length (mm)"),
     data_table.column("share", "Share (%)"),
     data_table.column("vessel", "Vessel"),
+    data_table.column("marks", "Marks"),
   ]
   live table = data_table.table(register.rows(desk.census), row => "{row.id}", @columns)
 

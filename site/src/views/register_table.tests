@@ -1,6 +1,6 @@
 import csv
 import test_tabs { BrowserTab, css }
-import ../helpers { bowl, open_mixed_tray, open_tray }
+import ../helpers { bowl, four_marked, lettered, marked, open_mixed_tray, open_on, open_tray }
 
 with test_tabs
 
@@ -37,9 +37,42 @@ test "the download has the same figures, and no formula that a spreadsheet would
   file = tab.downloads()[0]
   expect file.body.starts_with("\u{feff}")
   expect csv.rows(file.text(), ',').map(row => row.join("|")) == [
-    "label|ware|finding|error_mm|narrowest_mm|widest_mm|recorded_mm|rim_length_mm|share_percent|vessel",
-    "'=A1|土師器|Measured|0.50|91.9|110.0|100.0|64.4|20.5|1",
-    "A2|Sue|Undetermined: too few points|0.50||||||",
-    "A3|Sue, gray|Measured|0.50|91.9|110.0|100.0|64.4|20.5|2",
+    "label|ware|finding|error_mm|narrowest_mm|widest_mm|recorded_mm|rim_length_mm|share_percent|vessel|marks",
+    "'=A1|土師器|Measured|0.50|91.9|110.0|100.0|64.4|20.5|1|",
+    "A2|Sue|Undetermined: too few points|0.50|||||||",
+    "A3|Sue, gray|Measured|0.50|91.9|110.0|100.0|64.4|20.5|2|",
   ]
+}
+
+fn expect_marks(tab: BrowserTab, expected: [Str]) {
+  tab.click("Register")
+  expect tab.texts(css("tbody td:last-child")) == expected.map(cell => Text(cell))
+  tab.click("Download as CSV")
+  file = tab.downloads().last() else panic("it was downloaded")
+  expect csv.rows(file.text(), ',')[1..].map(row => row[10]) == expected.map(cell => Text(cell))
+}
+
+test "the last column has each fragment's marks, on the screen and in the download" {
+  expect_marks(open_on(four_marked()), [
+    "different 1; same 4",
+    "different 3; same 4",
+    "different 1; different 2",
+    "different 2; different 3",
+  ])
+}
+
+test "the register says which marks are set aside, and has an undetermined fragment's too" {
+  tab = open_on(marked(lettered("ABCDEU"), [(:same, "ABC"), (:same, "CDE"), (:different, "UA")]))
+  aside = "same 2 (set aside)"
+  expect_marks(tab, [
+    "same 1; different 3",
+    "same 1",
+    "same 1; same 2 (set aside)",
+    aside,
+    aside,
+    "different 3",
+  ])
+  tab.click("Vessels 2")
+  tab.click("Remove mark 1")
+  expect_marks(tab, ["different 2", "", "same 1", "same 1", "same 1", "different 2"])
 }
