@@ -195,3 +195,18 @@ test "marking works by touch and fits a phone, however long the names" {
   expect listed(tab).size == 1 and not tab.overflows_horizontally(css("html"))
   expect not tab.overflows_horizontally(css(".mark-list"))
 }
+
+test "the Measure screen lists the open fragment's marks, and why one is set aside after each edit" {
+  tab = open_on(marked(lettered("WAU"), [(:different, "AU"), (:same, "AW")]))
+  aside = "2. Same vessel: A, W Set aside, as it would join fragments that"
+  expect count(tab) == "2" and listed(tab) == ["{aside} share no diameter."]
+  tab.type("Measuring error", "1")
+  expect count(tab) == "1" and listed(tab) == ["2. Same vessel: A, W"]
+  tab.type("Ware", "Sue")
+  tab.press("enter")
+  expect count(tab) == "2" and listed(tab) == ["{aside} are of two wares."]
+  tab.type("Measuring error", "0.5")
+  expect count(tab) == "2" and listed(tab) == ["{aside} are of two wares."]
+  tab.click("Open U")
+  expect listed(tab) == ["1. Different vessels: A, U"]
+}

@@ -5,6 +5,7 @@ import ../rules/grouping { Piece }
 import ../rules/lengths { Band, share, to_float }
 import ../rules/tally { Vessel, vessel_of }
 import ../state/desk
+import ./mark_list { MarkList }
 import ./ring { Ring }
 import ./words { band_text, reason_text, twelfths }
 
@@ -33,6 +34,18 @@ pub view Reading(entry: Entry) {
     if vessel_of(desk.census, piece.id) is some(vessel) {
       <Belonging vessel={vessel} id={piece.id}/>
     }
+  }
+  <OwnMarks id={entry.fragment.id}/>
+}
+
+view OwnMarks(id: Int) {
+  live verdicts = desk.census.verdicts.filter(verdict => verdict.mark.ids.has(id))
+
+  if not @verdicts.is_empty() {
+    <section>
+      <h3>"Marks"</h3>
+      <MarkList verdicts={@verdicts}/>
+    </section>
   }
 }
 
