@@ -107,6 +107,16 @@ test "from points to count, the lower end isn't above the pots that there really
   expect 0 < digs.count(((census, _)) => census.floor() < census.groups.size) < digs.size
 }
 
+// These are from the last version that had no marks.
+test "a tray with no marks has the count and the groups that it always had" {
+  (census, _) = dig(1, 70)
+  expect census.floor() == 21
+  expect ids(census).map(group => group.map(id => "{id}").join(" ")).join(", ")
+    == "9 58, 5 28 49, 22 54 56, 12 64 69, 15 29 59, 27 33 47, 11 31 53, 38 45 46, 20 61 63, "
+      + "13 32 44, 1 7 36, 21 34 67, 26 41 50, 14 23 37 39, 3 18 60 70, 6 16 17 24 25 57 68, "
+      + "52 55, 2 10 48, 42 65, 4 35 51, 19 30 62, 8 40 43 66"
+}
+
 type Place = Int where -4 <= it <= 4
 
 // A coarse grid gives repeated points, points in a row and exact ties. Spread out, it reaches the

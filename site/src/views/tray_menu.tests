@@ -365,3 +365,33 @@ test "the example goes unasked even if it's been marked" {
   tab.click("Start your own")
   expect question(tab) == "" and saved_tray(tab) == Tray()
 }
+
+test "marks follow a new label, through a reload, a saved file and a CSV" {
+  tab = open_on(four_marked())
+  tab.type("Label", "Z")
+  tab.press("enter")
+  match each("at once", "reload", "file", "csv") {
+    "reload" => tab.reload()
+    "file" => {
+      pick(tab, "Start an empty tray")
+      tab.click("Save this tray to a file")
+      tab.click("Go ahead")
+      open_file(tab, "tray.json", tab.downloads()[0].body)
+    }
+    "csv" => {
+      open_file(tab, "b.csv", top + "B,Haji,-25.36,35.36\nB,Haji,10,50\nB,Haji,45.36,35.36\n")
+      expect question(tab) == "This would change 1 fragment of yours: B."
+      tab.click("Go ahead")
+      expect saved_tray(tab).fragments[1].spots[1].x == 10.0
+    }
+    else => {}
+  }
+
+  tab.click("Vessels 3")
+  expect tab.texts(css(".mark-row")) == [
+    "1. Different vessels: Z, C",
+    "2. Different vessels: C, D",
+    "3. Different vessels: B, D",
+    "4. Same vessel: Z, B",
+  ]
+}
