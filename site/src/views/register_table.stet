@@ -35,6 +35,8 @@ pub view RegisterTable() {
       view cell(row, field) {
         if field == "label" {
           <button class="link" on.click={screen.open_fragment(row.id)}>{row.label}</button>
+        } else if field == "marks" and row.marks != "" {
+          <span class="marks">{row.marks}</span>
         } else {
           "{@table.cell_text(row, field)}"
         }
