@@ -1,9 +1,11 @@
+import json
 import random
-import test_tabs { css, open_tab }
+import test_tabs { css, open_blank_tab, open_tab }
 import ./geometry/point { Point }
-import ./helpers { open_tray }
+import ./helpers { add_alike, open_tray, quarter }
 import ./rules/fragment { Name, Spot, most_points }
-import ./rules/tray { most_fragments }
+import ./rules/marks { Mark }
+import ./rules/tray { Tray, most_fragments, most_marks }
 
 with test_tabs
 
@@ -40,6 +42,32 @@ test "the page works with a full tray, and the most points that a fragment can h
   tab.press_in("Middle handle", "up")
   tab.press("up")
   expect tab.texts(css(".misses p"))[0].starts_with("Your arc")
+}
+
+test "the page works with a full tray, and the most marks that it can have" {
+  set_time_limit(120s)
+  var tray = Tray()
+  ids = add_alike(edit tray, most_fragments, quarter())
+  pairs = List.filled_by(most_marks - 1, at => Mark {
+    kind: :different,
+    ids: [ids[at % 490], ids[490 + at % 10]],
+  })
+
+  tab = open_blank_tab()
+  tab.store(
+    :local,
+    "tray",
+    json.encode(tray).replace(`"next_id"`, `"marks":` + json.encode(pairs) + `,"next_id"`),
+  )
+  tab.visit("/")
+  helpers.show_vessels(tab)
+  for _ in 0..2 {
+    tab.click("All Haji")
+    tab.click("Different vessels")
+    expect tab.texts(css(".summary h2")) == ["At least 500 vessels"]
+  }
+
+  expect tab.is_visible("A tray holds 1000 marks at most.")
 }
 
 test "every screen fits a phone" {

@@ -56,7 +56,7 @@ pub Refusal is Shown {
       :tray_is_full => "A tray holds {most_fragments} fragments at most."
       :too_many_points => "A fragment can have {most_points} points at most."
       :label_is_taken(label) => "Another fragment is already labeled {label}."
-      :too_many_marks => "A tray holds {most_marks.with_commas()} marks at most."
+      :too_many_marks => "A tray holds {most_marks} marks at most."
       :mark_needs_fragments =>
         "A mark has to name two or more fragments, once each, and all of them in the tray."
       :same_and_different(one, other) =>
