@@ -1,9 +1,9 @@
 // Goes from a tray of points to a count of vessels.
-import ./counting { Count }
+import ./counting { Count, covers_each_mark, keep_the_marks }
 import ./entry { Entry }
 import ./fewest { none_has_under }
 import ./grouping { Group, Piece, are_distinct, copies, places }
-import ./rivals { Rivals }
+import ./rivals { Rivals, they_follow_the_verdicts }
 import ./ruling { Ruling, Verdict }
 import ./tray { Tray }
 
@@ -28,7 +28,11 @@ pub type Census {
     }
   }
 
-  claim are_distinct(@groups, @rivals)
+  // The groups keep every mark in force, and two that could be merged are only apart for one.
+  claim keep_the_marks(@groups, @verdicts)
+  claim are_distinct(@groups, @rivals) and @rivals.follow(@verdicts)
+
+  claim covers_each_mark(@lower_end, measurable(@entries), @verdicts)
   claim none_has_under(measurable(@entries), @verdicts, @lower_end)
 
 pub spec fn measurable(entries: [Entry]) -> [Piece] { entries.filter_map(entry => entry.piece) }
@@ -57,6 +61,7 @@ pub fn Census.of(tray: Tray) -> Census {
   Ruling { verdicts, chains } =
     Ruling.on(tray.marks, tray.fragments.map(fragment => fragment.id), pieces)
   rivals = Rivals(tray.marks, chains)
+  proof they_follow_the_verdicts(rivals, tray.marks, verdicts)
   Count { groups, floor } = Count.of(pieces, verdicts, rivals)
   Census { entries, verdicts, groups, rivals, lower_end: floor }
 }
@@ -66,6 +71,7 @@ fn pieces_of(entries: [Entry]) -> List<Piece> {
     every earlier in 0..later { entries[earlier].fragment.id != entries[later].fragment.id }
   }
 
+  claim result == measurable(entries)
   claim result.all_distinct(piece => piece.id)
   claim every entry in entries {
     copies(result, entry.fragment.id) == Int(entry.piece is not none)
@@ -77,6 +83,7 @@ fn pieces_of(entries: [Entry]) -> List<Piece> {
 
   var pieces = List<Piece>()
   for done, entry in entries {
+    invariant pieces == measurable(entries[..done])
     invariant every at, other in entries {
       copies(pieces, other.fragment.id) == Int(at < done and other.piece is not none)
     }
@@ -93,7 +100,9 @@ pub fn Census.floor(self) -> Int {
   // No grouping that keeps the rules and the marks in force has fewer vessels.
   claim none_has_under(measurable(@entries), @verdicts, result)
 
-  // So the count's two ends are in order, and where they meet, the groups are the fewest.
+  claim covers_each_mark(result, measurable(@entries), @verdicts)
+
+  // The count's two ends are in order, and where they meet, the groups are the fewest.
   claim result <= @groups.size
 
   prove every piece in measurable(@entries) {
@@ -102,6 +111,7 @@ pub fn Census.floor(self) -> Int {
     its_group_has_it(self, piece)
   }
 
+  proof fewest.groups_are_a_grouping(@groups, measurable(@entries), @verdicts, @lower_end)
   @lower_end
 }
 
@@ -154,6 +164,17 @@ pub fn Census.group_of(self, id: Int) -> Int? {
 
   proof grouping.one_place_is_one_group(@groups, id)
   @groups.find_where(group => group.pieces.any(piece => piece.id == id))
+}
+
+// She's never shown two fragments apart that she has put together, or together that she has told
+// apart, unless she's told that the mark is set aside.
+pub proof fn no_mark_is_quietly_broken(census: Census, verdict: Verdict, one: Int, other: Int) {
+  require census.verdicts.has(verdict) and verdict.objection is none
+  require verdict.mark.ids.has(one) and verdict.mark.ids.has(other) and one != other
+
+  claim if census.group_of(one) is some(first) and census.group_of(other) is some(second) {
+    (first == second) == (verdict.mark.kind == :same)
+  }
 }
 
 pub fn Census.undetermined(self) -> List<Entry> {

@@ -1,5 +1,6 @@
 // What it means for a number of vessels to be one that no grouping gets under. It's only for
 // claims, and shares nothing with the search.
+import ./counting { are_numbered_by, keep_the_marks }
 import ./grouping { Group, Piece, could_lie_on }
 import ./lengths { Diameter }
 import ./marks { Sorting }
@@ -28,6 +29,34 @@ pub spec fn none_has_under(pieces: [Piece], verdicts: [Verdict], count: Int) -> 
         count <= pots.size
       }
     }
+  }
+}
+
+// The page's own groups are one of the groupings, so there always is one.
+pub proof fn groups_are_a_grouping(
+  groups: List<Group>,
+  pieces: [Piece],
+  verdicts: [Verdict],
+  count: Int,
+) {
+  require keep_the_marks(groups, verdicts) and none_has_under(pieces, verdicts, count)
+  require every piece in pieces {
+    any group in groups { group.pieces.has(piece) }
+  }
+
+  claim count <= groups.size
+
+  own = groups.map(group => Pot {
+    ware: group.ware,
+    diameter: group.band.high,
+    pieces: group.pieces,
+  })
+
+  prove every pot in own { pot.is_possible() }
+  prove every sorting: Sorting {
+    if are_kept(verdicts, sorting) and are_numbered_by(groups, sorting) { count <= own.size }
+  } by {
+    prove are_sorted_into(pieces, own, sorting)
   }
 }
 

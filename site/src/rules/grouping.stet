@@ -137,6 +137,7 @@ pub fn objection_to(pieces: [Piece]) -> Objection? {
   claim (result == :two_wares) == not are_one_ware(pieces)
   claim (result == :no_shared_diameter) == (are_one_ware(pieces) and not share_a_diameter)
 
+  prove if pieces.is_empty() { could_lie_on(pieces, 100.0) }
   narrowest = try pieces.min_by(piece => piece.band.high)
   diameter = narrowest.band.high
   if pieces.any(piece => piece.ware != narrowest.ware) { return :two_wares }
@@ -145,6 +146,7 @@ pub fn objection_to(pieces: [Piece]) -> Objection? {
     return :over_a_full_circle
   }
 
+  prove could_lie_on(pieces, diameter)
   none
 }
 
@@ -180,6 +182,7 @@ pub spec fn are_distinct(groups: [Group], rivals: Rivals) -> Bool {
 // Adds each lot to the newest group that admits it and isn't its rival, or else starts a new one.
 // The order decides how many groups there are, but no order can break a rule.
 pub fn gather(lots: [Group], rivals: Rivals) -> List<Group> {
+  claim if have_no_rivals_within(lots, rivals) { have_no_rivals_within(result, rivals) }
   claim every id: Int { places(result, id) == places(lots, id) }
   claim every group in result { is_made_of(group, lots) }
   claim are_distinct(result, rivals)
@@ -187,11 +190,16 @@ pub fn gather(lots: [Group], rivals: Rivals) -> List<Group> {
   var groups = List<Group>()
   for lot in lots {
     invariant every group in groups { is_made_of(group, lots) }
+    invariant if have_no_rivals_within(lots, rivals) { have_no_rivals_within(groups, rivals) }
 
     place(edit groups, lot, rivals)
   }
 
   groups
+}
+
+pub spec fn have_no_rivals_within(groups: [Group], rivals: Rivals) -> Bool {
+  every group in groups { not group.is_rival_of(group, rivals) }
 }
 
 // Each of its pieces came in one of the lots, along with all the rest of that lot.
@@ -205,6 +213,10 @@ pub spec fn is_made_of(group: Group, lots: [Group]) -> Bool {
 
 fn place(edit groups: List<Group>, lot: Group, rivals: Rivals) {
   proved require are_distinct(groups, rivals)
+  claim if have_no_rivals_within(old groups, rivals) and not lot.is_rival_of(lot, rivals) {
+    have_no_rivals_within(groups, rivals)
+  }
+
   claim are_distinct(groups, rivals)
   claim every id: Int {
     places(groups, id) == places(old groups, id) + copies(lot.pieces, id)

@@ -84,9 +84,22 @@ pub spec fn Chains.are_whole_in(self, sorting: Sorting) -> Bool {
   }
 }
 
+// Each chain that had one of the mark's fragments has taken the number of the first one's.
+pub spec fn Chains.is_linked(self, before: Chains, mark: Mark) -> Bool {
+  every id: Int {
+    @numbers.get(id)
+      == if any marked in mark.ids { before.numbers.get(marked) == before.numbers.get(id) } {
+        before.numbers.get(mark.ids[0])
+      } else {
+        before.numbers.get(id)
+      }
+  }
+}
+
 // Makes one chain of all those that have one of the mark's fragments.
 pub fn Chains.link(edit self, mark: Mark) {
   proved require mark.kind == :same
+  claim @is_linked(old self, mark)
   claim every id: Int { @numbers.has(id) == (old @numbers).has(id) }
 
   // The mark holds, and no chain is broken.

@@ -112,6 +112,7 @@ fn Search.seat_from(edit self, next: Size) {
       if @steps_left > 0 and count >= @floor {
         every tried in 0..seat {
           if @rims[tried].takes(piece, @rivals)
+              and @rims[tried].ids.size < Size.max_items()
               and can_seat(@pieces, @rivals, next + 1, seated(@rims, tried, piece), count) {
             @best_count <= count
           }

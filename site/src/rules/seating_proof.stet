@@ -4,6 +4,7 @@ part of search
 
 spec fn seated(rims: [Rim], seat: Int, piece: Piece) -> [Rim] {
   require 0 <= seat < rims.size and piece.length <= rims[seat].room
+  require rims[seat].ids.size < Size.max_items()
 
   rims.with_item_at(seat, Rim {
     ..rims[seat],
@@ -33,6 +34,7 @@ spec fn can_seat(pieces: [Piece], rivals: Rivals, next: Int, rims: [Rim], count:
   piece = pieces[next]
   can_seat(pieces, rivals, next + 1, opened(rims, next, piece), count) or any seat in 0..rims.size {
     rims[seat].takes(piece, rivals)
+      and rims[seat].ids.size < Size.max_items()
       and can_seat(pieces, rivals, next + 1, seated(rims, seat, piece), count)
   }
 }
@@ -63,6 +65,7 @@ proof fn follow_the_pots(
   count: Int,
 ) {
   require is_lined_up(pieces) and 0 <= next <= pieces.size
+  require pieces.size <= Size.max_items() and every rim in rims { rim.ids.size <= next }
   require rims.size == begun.size and begun.size + others.size <= count
   require every seat, rim in rims { stands_for(rim, begun[seat], pieces[next..], rivals) }
   require every pot in begun { pot.keeps_the_rules(rivals) }

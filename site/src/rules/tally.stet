@@ -124,3 +124,16 @@ pub proof fn wares_leave_the_eve_alone(before: Tray, after: Tray) {
   prove first.map(share_in_tenths) == second.map(share_in_tenths)
   prove first.sum(share_in_tenths) == second.sum(share_in_tenths)
 }
+
+// Marks never change a band, a share in the register, or the EVE.
+pub proof fn marks_leave_the_figures_alone(before: Tray, after: Tray) {
+  require whole_rims(Census.of(before)) returns _ and whole_rims(Census.of(after)) returns _
+  require before.error == after.error and before.fragments == after.fragments
+
+  claim whole_rims(Census.of(before)) == whole_rims(Census.of(after))
+  claim every at, entry in Census.of(before).entries {
+    identical(entry, Census.of(after).entries[at])
+  }
+
+  wares_leave_the_eve_alone(before, after)
+}
