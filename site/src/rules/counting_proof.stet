@@ -294,6 +294,7 @@ proof fn rivals_have_two_vessels(groups: [Group], rivals: Rivals, first: Size, s
 
 // Only the proof calls this, but a spec function can't make a Map.
 fn sorting_of(groups: List<Group>, rivals: Rivals) -> Sorting {
+  claim never panics
   claim every id, number in rivals.chains.numbers {
     result.has(id) and result[id] == vessel_of(number, groups, rivals)
   }
