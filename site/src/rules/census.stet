@@ -83,7 +83,6 @@ fn pieces_of(entries: [Entry]) -> List<Piece> {
 
   var pieces = List<Piece>()
   for done, entry in entries {
-    invariant pieces == measurable(entries[..done])
     invariant every at, other in entries {
       copies(pieces, other.fragment.id) == Int(at < done and other.piece is not none)
     }

@@ -70,7 +70,6 @@ pub fn Count.of(
   groups = gather(in_order, rivals)
   prove every id: Int { places(groups, id) == copies(pieces, id) <= 1 } by {
     no_piece_is_there_twice(pieces, id)
-    prove places(in_order, id) == copies(pieces, id)
   }
 
   proof gathered_lots_stay_whole(groups, in_order, pieces, rivals)
@@ -147,14 +146,10 @@ fn most_told_apart(pieces: [Piece], verdicts: [Verdict]) -> Int {
   claim none_has_under(pieces, verdicts, result) and covers_each_mark(result, pieces, verdicts)
 
   var most = 0
-  for done, verdict in verdicts {
-    invariant none_has_under(pieces, verdicts, most)
-      and covers_each_mark(most, pieces, verdicts[..done])
-
+  for verdict in verdicts {
     if verdict.mark.kind == :different and verdict.objection is none {
       ids = Set.of(verdict.mark.ids)
       marked = pieces.count(piece => ids.has(piece.id))
-      prove marked == in_mark(pieces, verdict.mark)
       proof a_mark_takes_a_pot_each(pieces, verdicts, verdict)
       most = max(most, marked)
     }

@@ -157,7 +157,6 @@ proof fn the_floor_carries_over(
       }
     }
   } by {
-    prove rivals.chains.are_whole_in(sorting) and rivals.are_apart_in(sorting)
     prove every at, whole in wholes { has_a_pot(whole, pots, sorting, rivals) } by {
       a_lot_has_a_pot(whole, lots[at], pieces, pots, sorting, rivals)
     }
@@ -185,11 +184,7 @@ proof fn a_lot_has_a_pot(
 
   claim has_a_pot(whole, pots, sorting, rivals)
 
-  prove pieces.has(lot.pieces[0])
-
   at = sorting.get(lot.pieces[0].id) else return
-  prove every piece in lot.pieces { sorting.get(piece.id) == at }
-  prove is_sorted_to(whole, at, sorting, rivals)
   a_pot_covers_its_lot(whole, lot, pieces, pots[at], rivals)
 }
 
@@ -218,8 +213,6 @@ proof fn condensed_pots_are_a_grouping(
       }
     }
   }
-
-  prove fewest.is_grouping(own, wholes, rivals)
 }
 
 fn has_chain(group: Group, number: Int, rivals: Rivals) -> Bool {
@@ -258,7 +251,6 @@ proof fn a_group_has_all_of_a_chain(
     own => own.pieces.has(other) and own.pieces.all(member => group.pieces.has(member))
   ) else return
   prove is_lot(lot, pieces, rivals)
-  prove lot.pieces.has(piece)
 }
 
 proof fn gathered_lots_stay_whole(groups: [Group], lots: [Group], pieces: [Piece], rivals: Rivals) {
@@ -275,7 +267,6 @@ proof fn gathered_lots_stay_whole(groups: [Group], lots: [Group], pieces: [Piece
   } by {
     prove pieces.has(piece) and number_of(piece, rivals) >= 0
     first = vessel_of(number_of(piece, rivals), groups, rivals)
-    prove 0 <= first <= at
     a_group_has_all_of_a_chain(groups[first], lots, pieces, rivals, piece)
     prove copies(groups[first].pieces, piece.id) > 0 and copies(group.pieces, piece.id) > 0
     grouping.one_place_is_one_group(groups, piece.id)
@@ -316,7 +307,6 @@ proof fn the_groups_keep_the_marks(groups: List<Group>, verdicts: [Verdict], riv
   claim keep_the_marks(groups, verdicts)
 
   sorting = sorting_of(groups, rivals)
-  prove rivals.chains.are_whole_in(sorting)
   prove every one, first in rivals.chains.numbers {
     every other, second in rivals.chains.numbers {
       if rivals.has(first, second) { sorting.get(one) != sorting.get(other) }
@@ -325,7 +315,6 @@ proof fn the_groups_keep_the_marks(groups: List<Group>, verdicts: [Verdict], riv
     rivals_have_two_vessels(groups, rivals, first, second)
   }
 
-  prove rivals.are_apart_in(sorting)
   prove are_kept(verdicts, sorting) and are_numbered_by(groups, sorting)
 }
 
@@ -343,8 +332,6 @@ proof fn a_mark_takes_a_pot_each(pieces: [Piece], verdicts: [Verdict], verdict: 
       }
     }
   } by {
-    prove verdict.mark.holds_in(sorting)
-    prove marked.all_distinct(piece => piece.id)
     pigeonhole_in_range(marked, piece => sorting.get(piece.id) else -1, 0, pots.size)
   }
 }

@@ -112,7 +112,6 @@ proof fn a_stretch_adds_to_a_floor(
   claim is_floor_up_to(pieces, rivals, top, floor + added)
 
   stretch = pieces[start..end].filter(piece => piece.band.low.units > bottom)
-  prove stretch.sum(least_share) == shares_above(pieces[start..end], bottom)
   prove stretch.all_distinct(piece => piece.id)
   prove every pots: List<Pot> {
     if is_grouping(pots, pieces, rivals) { floor + added <= pots_between(pots, 0, top) }
@@ -179,7 +178,5 @@ proof fn a_mark_adds_to_a_floor(
     if is_grouping(pots, pieces, rivals) { floor + added <= pots_between(pots, 0, top) }
   } by {
     rivals_have_a_pot_each(stretch, rivals, mark, pots, bottom, top)
-    prove pots_between(pots, 0, top)
-      == pots_between(pots, 0, bottom) + pots_between(pots, bottom, top)
   }
 }

@@ -189,7 +189,10 @@ pub fn gather(lots: [Group], rivals: Rivals) -> List<Group> {
 
   var groups = List<Group>()
   for lot in lots {
+    // No lot is ever split.
     invariant every group in groups { is_made_of(group, lots) }
+
+    // Nor is one put with its rival.
     invariant if have_no_rivals_within(lots, rivals) { have_no_rivals_within(groups, rivals) }
 
     place(edit groups, lot, rivals)

@@ -159,9 +159,6 @@ pub proof fn they_follow_the_verdicts(rivals: Rivals, marks: [Mark], verdicts: [
 
   prove every sorting: Sorting {
     if are_kept(verdicts, sorting) { rivals.are_apart_in(sorting) }
-  } by {
-    prove rivals.chains.are_whole_in(sorting)
-    prove every mark in marks { mark.kind == :same or mark.holds_in(sorting) }
   }
 
   prove every sorting: Sorting {
@@ -173,7 +170,6 @@ pub proof fn they_follow_the_verdicts(rivals: Rivals, marks: [Mark], verdicts: [
       }
     }
   } by {
-    prove marks[at].holds_in(rivals.chains.numbers)
     a_mark_holds(rivals, marks, marks[at], sorting)
   }
 }
@@ -197,6 +193,5 @@ proof fn a_mark_holds(rivals: Rivals, marks: [Mark], mark: Mark, sorting: Sortin
   } by {
     (first, second) = (rivals.chains.numbers[one], rivals.chains.numbers[other])
     prove are_marked_apart(marks, rivals.chains, first, second)
-    prove rivals.has(first, second)
   }
 }

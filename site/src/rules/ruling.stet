@@ -67,6 +67,7 @@ pub fn Ruling.on(marks: [Mark], ids: [Int], pieces: [Piece]) -> Ruling {
       if are_kept(verdicts, sorting) { chains.are_whole_in(sorting) }
     }
 
+    // Each chain could be one vessel, since a mark that would spoil that is set aside.
     invariant every number: Int { could_be_one(in_chain(pieces, chains, number)) }
 
     spec before = chains
@@ -146,7 +147,6 @@ proof fn a_chain_is_joined_or_as_it_was(
       piece => before.numbers.get(piece.id) is some(own) and reached[own],
     )
   } else if any id in mark.ids { before.numbers.get(id) == number } {
-    prove chain.is_empty()
     a_lone_piece_could_be_one(chain)
   } else {
     filter_same(

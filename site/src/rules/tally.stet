@@ -134,6 +134,4 @@ pub proof fn marks_leave_the_figures_alone(before: Tray, after: Tray) {
   claim every at, entry in Census.of(before).entries {
     identical(entry, Census.of(after).entries[at])
   }
-
-  wares_leave_the_eve_alone(before, after)
 }

@@ -190,9 +190,6 @@ fn check_marks(made: [Mark], fragments: [Fragment]) {
 
   if made.size > most_marks { fail Refusal.too_many_marks }
   labels = Map.of(fragments, fragment => (fragment.id, fragment.label))
-  prove every id: Int {
-    labels.has(id) == any fragment in fragments { fragment.id == id }
-  }
 
   if not made.all(mark => names_two_or_more(mark, labels)) { fail Refusal.mark_needs_fragments }
   if contradiction(made, labels.keys()) is some((one, other)) {
@@ -209,8 +206,6 @@ fn names_two_or_more(mark: Mark, labels: Map<Int, Name>) -> Bool {
   var seen = Set<Int>()
   for done, id in mark.ids {
     invariant every other: Int { seen.has(other) == mark.ids[..done].has(other) }
-    invariant mark.ids[..done].all_distinct(other => other)
-    invariant mark.ids[..done].all(other => labels.has(other))
 
     if not labels.has(id) or not seen.add(id) { return false }
   }
