@@ -127,6 +127,26 @@ pub fn lettered(letters: Str) -> Tray {
   tray
 }
 
+// Quarters of Haji rims, for their vessels' diameters. P is recorded as 100.4 mm, Q as 100.5, R as
+// 103.2 and W as 120.6. U is undetermined.
+pub fn quarters(letters: Str) -> Tray {
+  var tray = Tray()
+  for letter in letters.chars {
+    points = match letter {
+      'P' => [(-35.5, 35.5), (0.0, 50.2), (35.5, 35.5)]
+      'Q' => [(-35.53, 35.53), (0.0, 50.25), (35.53, 35.53)]
+      'R' => [(-36.49, 36.49), (0.0, 51.6), (36.49, 36.49)]
+      'W' => [(-42.64, 42.64), (0.0, 60.3), (42.64, 42.64)]
+      'U' => [(0.0, 0.0), (10.0, 0.0), (20.0, 0.0)]
+      else => panic("there's no such quarter")
+    }
+
+    _ = tray.add("{letter}", "Haji", spots: spots(points))
+  }
+
+  tray
+}
+
 pub fn id_of(tray: Tray, label: Str) -> Int {
   tray.labeled(label)?.id else panic("there's no such fragment")
 }

@@ -80,13 +80,22 @@ pub fn Group.possible(self) -> Band {
   Band { low: max(@band.low, least_diameter(@length)), high: @band.high }
 }
 
-// The diameter to draw and report. It's the possible one that's nearest to the mean of the
-// readings, in which a longer piece counts for more.
-pub fn Group.diameter(self) -> Diameter {
+// The possible diameter that's nearest to the mean of the readings, in which a longer piece counts
+// for more.
+fn Group.estimate(self) -> Diameter {
   claim could_lie_on(@pieces, result)
 
   weighted = @pieces.sum(piece => piece.reading.units * piece.length.units)
   @possible().nearest(Mm.units(weighted / max(1, @length.units)))
+}
+
+// The diameter to draw and report, which is the estimate in whole millimeters. The pieces must
+// still lie on that rim, so it keeps its tenths if no whole one is possible.
+pub fn Group.diameter(self) -> Diameter {
+  claim could_lie_on(@pieces, result)
+
+  estimate = @estimate()
+  @possible().nearest_whole(estimate) else estimate
 }
 
 pub fn Group.share(self) -> Percent {

@@ -42,6 +42,25 @@ test "a longer piece counts for more in its group's diameter" {
   expect group.diameter() == 105.0 and group.share() == 36.3
 }
 
+fn diameter_of(low: Mm, reading: Mm, high: Mm) -> Mm {
+  Group.of([Piece { ..piece(1, low, high, 1.0), reading }]).diameter()
+}
+
+test "a diameter is rounded to the nearest whole millimeter, and a half goes up" {
+  expect diameter_of(90.0, 100.4, 110.0) == 100.0 and diameter_of(90.0, 100.5, 110.0) == 101.0
+  expect diameter_of(100.0, 100.4, 100.4) == 100.0 and diameter_of(1990.0, 1999.5, 2000.0) == 2000.0
+}
+
+test "a diameter is rounded the other way if the nearer one is outside a band" {
+  expect diameter_of(100.1, 100.1, 110.0) == 101.0 and diameter_of(90.0, 100.9, 100.9) == 100.0
+  expect diameter_of(0.4, 0.4, 2.0) == 1.0
+}
+
+test "a diameter keeps its tenths if no whole one is both allowed and wide enough" {
+  expect diameter_of(100.1, 100.6, 100.9) == 100.6
+  expect Group.of([piece(1, 90.0, 100.9, 200.0), piece(2, 90.0, 130.0, 115.0)]).diameter() == 100.3
+}
+
 test "there's no objection to pieces that just touch, or that just fill their widest circle" {
   first = piece(1, 90.0, 100.0, 200.0)
   expect objection_to([first, piece(2, 100.0, 130.0, 114.1)]) is none and objection_to([]) is none

@@ -21,6 +21,16 @@ pub fn Band.nearest(self, diameter: Mm) -> Diameter {
   min(max(diameter, @low), @high)
 }
 
+pub fn is_whole(length: Mm) -> Bool { length.units % 10 == 0 }
+
+// The whole millimeter in the band that's nearest to this diameter, if the band has one. A half
+// goes up.
+pub fn Band.nearest_whole(self, diameter: Diameter) -> Diameter? {
+  (least, most) = (@low.units.ceil_div(10), @high.units / 10)
+  if least > most { return none }
+  Mm.units(((diameter.units + 5) / 10).clamp(least, most) * 10)
+}
+
 // This rounds down, so what fits in it really does fit round the circle.
 pub fn circumference(diameter: Diameter) -> Length {
   claim result.units * 100_000 <= diameter.units * 314_159 < (result.units + 1) * 100_000

@@ -18,12 +18,13 @@ test "each ware lists its vessels, and each vessel its fragments' shares" {
   expect tab.value("Label") == "H2"
 }
 
-// Five bowls are 322.0 mm of rim, which takes 102.5 mm, though each of them allows 91.9.
+// Five bowls are 322.0 mm of rim, which takes 102.5 mm, though each of them allows 91.9. The
+// shares are at 103 mm, which is 323.5 round.
 test "a crowded vessel's range starts where its fragments first fit round it" {
   tab = open_tray(List.filled_by(5, at => ("{at}", "Haji", bowl)))
   tab.click("Vessels 1")
-  expect tab.texts(css(".vessel p")) == ["Vessel 1 102.5–110.0 mm 100.0% of its rim"]
-  expect tab.texts(css(".vessel li small")) == List.filled(5, "20.0%")
+  expect tab.texts(css(".vessel p")) == ["Vessel 1 102.5–110.0 mm 99.5% of its rim"]
+  expect tab.texts(css(".vessel li small")) == List.filled(5, "19.9%")
   expect percent(tab, css("li:first-child .shared"), "left")
     > percent(tab, css("li:first-child .recorded"), "left")
 }
@@ -38,8 +39,8 @@ test "the bars are drawn at their diameters, and the vessel's is where they over
   tab.click("Vessels 1")
   expect tab.texts(css(".vessel small"))[0] == "99.0–110.0 mm"
 
-  // The lengths are 64.4 and 63.5, and they weigh the readings 100 and 109 to a diameter of 104.4.
-  expect tab.texts(css(".ware li")) == ["A 19.6%", "B 19.3%"]
+  // The lengths are 64.4 and 63.5, and they weigh the readings 100 and 109 to 104.4, or 104 mm.
+  expect tab.texts(css(".ware li")) == ["A 19.7%", "B 19.4%"]
   at_100 = percent(tab, css(".axis span", text: "100"), "left")
   per_log = (percent(tab, css(".axis span", text: "120"), "left") - at_100) / (1.2).ln()
   (bar, low, high) = each(

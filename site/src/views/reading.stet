@@ -7,7 +7,7 @@ import ../rules/tally { Vessel, vessel_of }
 import ../state/desk
 import ./mark_list { MarkList }
 import ./ring { Ring }
-import ./words { band_text, reason_text, twelfths }
+import ./words { band_text, reason_text, twelfths, vessel_diameter_text }
 
 pub view Reading(entry: Entry) {
   <section class="diameter">
@@ -101,7 +101,7 @@ view Belonging(vessel: Vessel, id: Int) {
             {desk.tray.find(other.id)?.label else ""}
           </button>
         }
-        ", making {vessel.group.share()}% of a rim of {vessel.group.diameter()} mm."
+        ", making {vessel.group.share()}% of a rim of {vessel_diameter_text(vessel.group.diameter())}."
       </p>
     </div>
     <Ring pieces={vessel.group.pieces} diameter={vessel.group.diameter()} lit_id={id}/>

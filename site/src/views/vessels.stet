@@ -6,7 +6,7 @@ import ../state/screen
 import ./band_chart { Axis, BandChart }
 import ./marking { Marking }
 import ./ring { Ring }
-import ./words { count_text, reason_text }
+import ./words { count_text, reason_text, vessel_diameter_text }
 
 pub view Vessels() {
   live wares = tallies(desk.census)
@@ -99,7 +99,7 @@ view Pot(vessel: Vessel, ware: Str, rems: F64) {
   <li>
     <Ring pieces={@group.pieces} diameter={@group.diameter()} style.width="{rems}rem"/>
     <strong>"{vessel.number}. {ware}"</strong>
-    <small>"{@group.diameter()} mm · {@group.share()}%"</small>
+    <small>"{vessel_diameter_text(@group.diameter())} · {@group.share()}%"</small>
   </li>
 }
 

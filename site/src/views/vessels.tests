@@ -13,10 +13,10 @@ test "the count, the shares and the diameters are the ones that the tray was mad
   expect tab.texts(css(".summary h2")) == ["At least 4 vessels"]
   expect tab.texts(css(".summary dd")) == ["5", "1", "1.79"]
   expect tab.texts(css(".shelf li")) == [
-    "1. Haji 100.0 mm · 33.3%",
-    "2. Haji 200.0 mm · 38.0%",
-    "3. Sue 200.0 mm · 55.5%",
-    "4. Sue 200.0 mm · 52.7%",
+    "1. Haji 100 mm · 33.3%",
+    "2. Haji 200 mm · 38.0%",
+    "3. Sue 200 mm · 55.5%",
+    "4. Sue 200 mm · 52.7%",
   ]
 
   expect tab.count(css(".shelf li:nth-child(2) .sherd")) == 2
@@ -28,13 +28,13 @@ test "the count, the shares and the diameters are the ones that the tray was mad
 test "a fragment names the others in its vessel, and changing its ware takes it out" {
   tab = open_mixed_tray()
   expect tab.texts(css(".belonging"))
-    == ["Vessel 2 It's grouped with H2, making 38.0% of a rim of 200.0 mm."]
+    == ["Vessel 2 It's grouped with H2, making 38.0% of a rim of 200 mm."]
   expect tab.attribute(css(".belonging .faded"), "data-tip") == "H2"
   tab.type("Ware", "Gaki")
   tab.press("enter")
   expect tab.is_visible("Vessels 5")
   expect tab.texts(css(".belonging .note"))
-    == ["It's the only fragment, making 25.2% of a rim of 200.0 mm."]
+    == ["It's the only fragment, making 25.2% of a rim of 200 mm."]
 }
 
 test "a larger error can bring two vessels together" {
@@ -48,7 +48,7 @@ test "a fragment keeps its length on a wider rim, so two of just over half can b
   tab = open_tray([("A", "Haji", rim(100.0, 187.0)), ("B", "Haji", rim(100.0, 187.0))])
   tab.click("Vessels 2")
   tab.type("Measuring error", "2")
-  expect tab.texts(css(".shelf li")) == ["1. Haji 103.9 mm · 100.0%"]
+  expect tab.texts(css(".shelf li")) == ["1. Haji 104 mm · 99.9%"]
 }
 
 test "the example is six pots, since its Sue cups are too much for one rim" {
@@ -91,7 +91,7 @@ fn open_with_chips(large: [List<Spot>], chips: Int) -> BrowserTab {
 test "the EVE takes each fragment at its recorded diameter, whichever vessel it's in" {
   tab = open_with_chips([half()], 5)
   tab.click("Vessels 1")
-  expect tab.texts(css(".shelf li")) == ["1. Sue 199.0 mm · 69.6%"]
+  expect tab.texts(css(".shelf li")) == ["1. Sue 199 mm · 69.6%"]
   expect shown_eve(tab) == "0.90" and eve_sentences(tab) == []
 
   tab.click("Measure")
