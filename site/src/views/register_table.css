@@ -3,6 +3,7 @@ header { display: flex; flex-wrap: wrap; align-items: center; justify-content: s
 h2 { margin: 0; font: 600 1.6rem var(--font-heading) }
 .link { width: max-content; max-width: 14rem }
 .marks { white-space: normal }
+.marks > span { white-space: nowrap }
 
 @media (max-width: 760px) {
   .register { padding-inline: .9rem }

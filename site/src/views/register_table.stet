@@ -36,11 +36,20 @@ pub view RegisterTable() {
         if field == "label" {
           <button class="link" on.click={screen.open_fragment(row.id)}>{row.label}</button>
         } else if field == "marks" and row.marks != "" {
-          <span class="marks">{row.marks}</span>
+          <Marks text={row.marks}/>
         } else {
           "{@table.cell_text(row, field)}"
         }
       }
     </DataTable>
   </section>
+}
+
+// Each mark is kept on one line with its semicolon, so a line can only break at the space after it.
+view Marks(text: Str) {
+  live marks = text.replace("; ", ";\n").lines().map(mark => Text(mark))
+
+  <span class="marks">
+    for at, mark in @marks key at { <span>{mark}</span>" " }
+  </span>
 }

@@ -1,6 +1,8 @@
 import csv
 import test_tabs { BrowserTab, css }
-import ../helpers { bowl, four_marked, lettered, marked, open_mixed_tray, open_on, open_tray }
+import ../helpers {
+  bowl, four_marked, lettered, marked, open_mixed_tray, open_on, open_tray, quarters,
+}
 
 with test_tabs
 
@@ -75,4 +77,28 @@ test "the register says which marks are set aside, and has an undetermined fragm
   tab.click("Vessels 2")
   tab.click("Remove mark 1")
   expect_marks(tab, ["different 2", "", "same 1", "same 1", "same 1", "different 2"])
+}
+
+// A mark that was broken would have a box of two lines, and no line is over 24 pixels high.
+fn expect_no_broken_mark(tab: BrowserTab) {
+  expect tab.bounding_boxes(css(".marks > span")).all(box => box.height <= 24.0)
+  expect not tab.overflows_horizontally(css("html"))
+}
+
+test "a line of marks breaks only after a semicolon, on a wide screen and on a phone" {
+  tab = open_on(marked(quarters("PRW"), [(:same, "PW"), (:different, "PR")]))
+  tab.resize(each(1280, 1100, 375, 320), 800)
+  expect_marks(tab, ["same 1 (set aside); different 2", "different 2", "same 1 (set aside)"])
+  expect tab.texts(css("tbody tr:first-child .marks > span"))
+    == ["same 1 (set aside);", "different 2"]
+  expect_no_broken_mark(tab)
+}
+
+test "marks that are too many for one line still wrap" {
+  tab = open_on(marked(quarters("PRW"), [(:different, "PR"); 12]))
+  tab.resize(each(1280, 375), 800)
+  tab.click("Register")
+  boxes = tab.bounding_boxes(css("tbody tr:first-child .marks > span"))
+  expect boxes.size == 12 and boxes[11].y > boxes[0].y
+  expect_no_broken_mark(tab)
 }
