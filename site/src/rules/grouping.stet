@@ -94,6 +94,18 @@ fn Group.estimate(self) -> Diameter {
 pub fn Group.diameter(self) -> Diameter {
   claim could_lie_on(@pieces, result)
 
+  // If any whole millimeter is possible, it's the nearest such one, and a half goes up.
+  spec moved = (result.units - @estimate().units).abs()
+  claim every whole: Diameter {
+    if whole.units % 10 == 0 and could_lie_on(@pieces, whole) {
+      distance = (whole.units - @estimate().units).abs()
+      result.units % 10 == 0 and (moved < distance or (moved == distance and result >= whole))
+    }
+  }
+
+  // Otherwise it's left as it was, and it's never moved by as much as a millimeter.
+  claim (result.units % 10 == 0 or moved == 0) and moved < 10
+
   estimate = @estimate()
   @possible().nearest_whole(estimate) else estimate
 }
@@ -105,8 +117,18 @@ pub fn Group.share(self) -> Percent {
   claim @pieces.sum(piece => lengths.share(piece.length, @diameter()).units) <= result.units <= 1000
 
   diameter = @diameter()
-  proof shares_round_down(@pieces, diameter)
+  proof shares_are_within_the_whole(@pieces, @length, diameter)
   lengths.share(@length, diameter)
+}
+
+proof fn shares_are_within_the_whole(pieces: [Piece], length: Length, diameter: Diameter) {
+  require length.units == pieces.sum(piece => piece.length.units)
+  require length <= circumference(diameter)
+
+  claim pieces.sum(piece => lengths.share(piece.length, diameter).units)
+    <= lengths.share(length, diameter).units
+
+  shares_round_down(pieces, diameter)
 }
 
 proof fn shares_round_down(pieces: [Piece], diameter: Diameter) {

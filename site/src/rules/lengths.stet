@@ -21,8 +21,6 @@ pub fn Band.nearest(self, diameter: Mm) -> Diameter {
   min(max(diameter, @low), @high)
 }
 
-pub fn is_whole(length: Mm) -> Bool { length.units % 10 == 0 }
-
 // The whole millimeter in the band that's nearest to this diameter, if the band has one. A half
 // goes up.
 pub fn Band.nearest_whole(self, diameter: Diameter) -> Diameter? {

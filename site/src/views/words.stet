@@ -1,7 +1,7 @@
 // The wording that several views share.
 import ../rules/census { Census }
 import ../rules/entry { Entry }
-import ../rules/lengths { Band, Diameter, Percent, is_whole, to_float, widest_rim }
+import ../rules/lengths { Band, Diameter, Percent, to_float, widest_rim }
 import ../rules/measuring { Reason, Tolerance, error_for }
 
 pub fn band_text(band: Band) -> Text {
@@ -10,7 +10,7 @@ pub fn band_text(band: Band) -> Text {
 
 // A vessel's diameter has no closing ".0", though a fragment's does.
 pub fn vessel_diameter_text(diameter: Diameter) -> Text {
-  if is_whole(diameter) { "{diameter.units / 10} mm" } else { "{diameter} mm" }
+  if diameter.units % 10 == 0 { "{diameter.units / 10} mm" } else { "{diameter} mm" }
 }
 
 pub fn finding_text(entry: Entry) -> Text {

@@ -13,3 +13,11 @@ test "an error that's advised can be set, and then a circle fits" (cells: [(Cell
   expect 0.5 < advised <= 5.0
   expect measure(points, Tolerance.units(advised.units)) is not :undetermined(:scattered(_))
 }
+
+test "a vessel's diameter reads back as itself, and never ends in a point and a zero" {
+  for tenths in 1..=20_000 {
+    diameter = lengths.Mm.units(tenths)
+    number = vessel_diameter_text(diameter).strip_suffix(" mm") else panic("it has its unit")
+    expect lengths.Mm.read(number) == diameter and not number.ends_with(".0")
+  }
+}
