@@ -15,8 +15,16 @@ pub fn open_tray(fragments: [(Name, Name, List<Spot>)]) -> BrowserTab {
   open_on(tray)
 }
 
-pub fn open_on(tray: Tray) -> BrowserTab {
+pub fn open_on(tray: Tray) -> BrowserTab { load(open_blank_tab(), tray) }
+
+pub fn open_on_phone(tray: Tray) -> BrowserTab {
   tab = open_blank_tab()
+  tab.add_touch_screen()
+  tab.resize(390, 844)
+  load(tab, tray)
+}
+
+fn load(tab: BrowserTab, tray: Tray) -> BrowserTab {
   tab.store(:local, "tray", json.encode(tray))
   tab.visit("/")
   tab
