@@ -10,14 +10,18 @@ import ./lens
 // is a measurement, so it stays put until the pointer has clearly left `resting_at`.
 data Hold { pointer: Int, grip: Grip, offset: Point, resting_at: Point? }
 
+// What the pointers that are down are doing. On the paper they plot, pan or pinch. Only a pointer
+// that's alone can hold something, and one that's idle does nothing until it lifts or has company.
+type Gesture = on_paper | holding(Hold) | idle
+
 const tremor_pixels = 4.0
 
-var hold: Hold? = none
+var gesture = Gesture.idle
 
 // A press reaches a point or a handle just before it reaches the sheet, which knows where it was.
 var touched: Grip? = none
 
-// The pointers that are down on the paper itself, to plot, pan or pinch.
+// Every pointer that's down on the sheet, wherever it landed.
 var pointers = Pointers.new()
 
 pub fn touch(grip: Grip) { @touched = grip }
@@ -25,24 +29,25 @@ pub fn touch(grip: Grip) { @touched = grip }
 pub fn press(event: PointerEvent) {
   grip = @touched.take()
   if event.button != 0 { return }
-  if @hold is some(held) and held.pointer != event.id and desk.draft is not none { return }
-  @hold = none
+  if @gesture is :holding(_) { let_go() }
   lens.pin()
-  match grip {
-    some(found) if @pointers.count() == 0 => pick_up(found, event)
-    else => @pointers.press(event)
+  @pointers.press(event)
+  @gesture = match grip {
+    some(found) if @pointers.count() == 1 => pick_up(found, event)
+    else => :on_paper
   }
 }
 
-fn pick_up(grip: Grip, event: PointerEvent) {
+fn pick_up(grip: Grip, event: PointerEvent) -> Gesture {
+  position = desk.current?.fragment.position_of(grip) else return :idle
   desk.begin_draft()
-  position = desk.draft?.position_of(grip) else return desk.drop_drafts()
   resting_at = if grip is :point(_) { pixel_of(event) } else { none }
-  @hold = Hold { pointer: event.id, grip, offset: position - point_under(event), resting_at }
+  :holding(Hold { pointer: event.id, grip, offset: position - point_under(event), resting_at })
 }
 
 pub fn move(event: PointerEvent) {
-  if edit @hold is some(held) and held.pointer == event.id {
+  motion = @pointers.move(event)
+  if edit @gesture is :holding(held) and held.pointer == event.id {
     if held.resting_at is some(start) and start.distance_to(pixel_of(event)) < tremor_pixels {
       return
     }
@@ -50,28 +55,33 @@ pub fn move(event: PointerEvent) {
     held.resting_at = none
     (grip, to) = (held.grip, point_under(event) + held.offset)
     desk.change_draft(fragment => fragment.move(grip, to))
-  } else if @pointers.move(event) is some(motion) {
-    lens.follow(in_drawing(motion, event))
+  } else if @gesture is :on_paper and motion is some(moved) {
+    lens.follow(in_drawing(moved, event))
   }
 }
 
 pub fn lift(event: PointerEvent) {
-  if @hold?.pointer == event.id {
-    @hold = none
+  is_tap = @pointers.lift(event)
+  if is_holding(event) {
+    @gesture = :idle
     desk.keep_draft()
-  } else if @pointers.lift(event) {
+  } else if @gesture is :on_paper and is_tap {
     plot(point_under(event))
   }
 }
 
 pub fn cancel(event: PointerEvent) {
-  if @hold?.pointer == event.id { let_go() }
+  if is_holding(event) { let_go() }
   @pointers.cancel(event)
+}
+
+fn is_holding(event: PointerEvent) -> Bool {
+  @gesture is :holding(held) and held.pointer == event.id
 }
 
 // Abandons a drag, and puts back what it had moved.
 pub fn let_go() {
-  @hold = none
+  if @gesture is :holding(_) { @gesture = :idle }
   desk.drop_drafts()
 }
 

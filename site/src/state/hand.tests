@@ -94,16 +94,9 @@ test "a shaky click doesn't move a point" {
   expect tab.is_disabled("Undo") and tab.is_focused("Point 2")
 }
 
-test "a second finger doesn't disturb a handle that's held, and two on the paper zoom it" {
+test "two fingers on the paper zoom it" {
   tab = open_bowl()
-  (from, before) = (middle_knob(tab), scale(tab))
-  tab.finger_down(css(sheet), from.x, from.y)
-  tab.finger_down(css(sheet), 300.0, 350.0, finger: 2)
-  tab.finger_move(css(sheet), from.x, from.y - 20.0)
-  tab.finger_up(finger: 2)
-  tab.finger_up()
-  expect verdict(tab).starts_with("Your arc") and scale(tab) == before
-
+  before = scale(tab)
   tab.finger_down(css(sheet), 300.0, 350.0)
   tab.finger_down(css(sheet), 400.0, 350.0, finger: 2)
   tab.finger_move(css(sheet), 500.0, 350.0, finger: 2)
