@@ -183,3 +183,16 @@ test "whichever field is half typed, its entry and the drag that follows are bot
   expect tab.value(field) == typed
   expect (saved_tray(tab).fragments[0].arc()?.middle.y else 0.0) > 13.0
 }
+
+test "a finger that's on the sheet as the screen changes leaves nothing behind" {
+  tab = open_bowl()
+  from = each(Point { x: 200.0, y: 350.0 }, drawn_at(tab, "#point-2"), middle_knob(tab))
+  tab.finger_down(css(sheet), from.x, from.y)
+  tab.finger_move(css(sheet), from.x, from.y - 20.0)
+  tab.click("Register")
+  tab.finger_up()
+  tab.click("Measure")
+  expect verdict(tab) == best_fit and tab.is_disabled("Undo")
+  click_at(tab, Point { x: 500.0, y: 350.0 })
+  expect saved_tray(tab).fragments[0].spots.size == 4
+}
