@@ -196,3 +196,30 @@ test "a finger that's on the sheet as the screen changes leaves nothing behind" 
   click_at(tab, Point { x: 500.0, y: 350.0 })
   expect saved_tray(tab).fragments[0].spots.size == 4
 }
+
+type Interruption = nothing | escape | delete_key | undo | other_fragment | emptied_tray
+
+test "whatever interrupts a drag that ends off the sheet, what's shown is saved, and she can plot" {
+  set_time_limit(120s)
+  tab = open_tray([("A1", "Haji", bowl), ("A2", "Haji", [])])
+  click_at(tab, Point { x: 200.0, y: 350.0 })
+  from = drawn_at(tab, "#point-4")
+  tab.finger_down(css(sheet), from.x, from.y)
+  tab.finger_move(css(sheet), -15.0, from.y)
+  match each(Interruption.all) {
+    :nothing => {}
+    :escape => tab.press("escape")
+    :delete_key => tab.press_in("Point 4", "delete")
+    :undo => tab.click("Undo")
+    :other_fragment => tab.click("Open A2")
+    :emptied_tray => tab.store(:local, "tray", `{"fragments":[]}`)
+  }
+
+  tab.finger_up()
+  if saved_tray(tab).fragments.is_empty() { tab.click("New fragment") }
+  open = copy (saved_tray(tab).labeled(tab.value("Label")) else panic("what's open is saved"))
+  expect tab.count(css(".mark")) == open.spots.size
+  for at, spot in open.spots { expect tab.value("x of point {at + 1}") == "{spot.x}" }
+  click_at(tab, Point { x: 500.0, y: 350.0 })
+  expect tab.count(css(".mark")) == open.spots.size + 1
+}
