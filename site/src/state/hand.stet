@@ -1,4 +1,5 @@
 // What the pointer and the keys do on the sheet.
+import browser
 import extra/gestures { Motion, Pointers }
 import widgets/toasts
 import ../geometry/point { Point }
@@ -62,7 +63,7 @@ pub fn move(event: PointerEvent) {
 
 pub fn lift(event: PointerEvent) {
   is_tap = @pointers.lift(event)
-  if is_holding(event) {
+  if is_holding(event.id) {
     @gesture = :idle
     desk.keep_draft()
   } else if @gesture is :on_paper and is_tap {
@@ -70,14 +71,19 @@ pub fn lift(event: PointerEvent) {
   }
 }
 
-pub fn cancel(event: PointerEvent) {
-  if is_holding(event) { let_go() }
-  @pointers.cancel(event)
+// The sheet may have gone from under a pointer, so this listens to the whole page, which hears a
+// lift after the sheet has.
+task forget_ended_presses {
+  document.on_pointerup(event => forget(event.pointer_id))
+  document.on_pointercancel(event => forget(event.pointer_id))
 }
 
-fn is_holding(event: PointerEvent) -> Bool {
-  @gesture is :holding(held) and held.pointer == event.id
+fn forget(pointer: Int) {
+  if is_holding(pointer) { let_go() }
+  @pointers.cancel(PointerEvent { id: pointer })
 }
+
+fn is_holding(pointer: Int) -> Bool { @gesture is :holding(held) and held.pointer == pointer }
 
 // Abandons a drag, and puts back what it had moved.
 pub fn let_go() {

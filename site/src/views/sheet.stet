@@ -30,7 +30,6 @@ pub view Sheet(entry: Entry, arc: Arc?) {
       on.pointerdown={hand.press(event)}
       on.pointermove={hand.move(event)}
       on.pointerup={hand.lift(event)}
-      on.pointercancel={hand.cancel(event)}
       on.wheel={hand.turn_wheel(event)}
       on.keydown={hand.press_key(event)}
     >
