@@ -30,6 +30,10 @@ fn load(tab: BrowserTab, tray: Tray) -> BrowserTab {
   tab
 }
 
+// A PNG, in base 64.
+pub const one_pixel =
+  "iVBORw0KGgoAAAANSUhEUgAAAAEAAAABCAYAAAAfFcSJAAAADUlEQVR42mNk+M9QDwADhgGAWjR9awAAAABJRU5ErkJggg=="
+
 pub fn show_vessels(tab: BrowserTab) { tab.click(css("[role=tab]", showing: "Vessels")) }
 
 pub fn spots(pairs: [(F64, F64)]) -> List<Spot> {

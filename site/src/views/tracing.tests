@@ -1,11 +1,8 @@
 import codec
 import test_tabs { BrowserTab, css, wait }
-import ../helpers { open_tray, saved_tray }
+import ../helpers { one_pixel, open_tray, saved_tray }
 
 with test_tabs
-
-const one_pixel =
-  "iVBORw0KGgoAAAANSUhEUgAAAAEAAAABCAYAAAAfFcSJAAAADUlEQVR42mNk+M9QDwADhgGAWjR9awAAAABJRU5ErkJggg=="
 
 fn choose_picture(bytes: [u8]) -> BrowserTab {
   tab = open_tray([("A1", "Haji", [])])
