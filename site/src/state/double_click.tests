@@ -2,7 +2,8 @@
 import codec
 import json
 import test_tabs { BrowserTab, css, wait }
-import ../helpers { one_pixel, open_on, quarters, saved_tray }
+import ../geometry/point { Point }
+import ../helpers { drawn_at, one_pixel, open_on, quarters, saved_tray }
 import ../rules/tray { Tray }
 
 with test_tabs
@@ -51,4 +52,65 @@ test "a double click adds the first fragment, with no points" {
   tab = open_wide(Tray())
   tab.double_click("Add the first fragment")
   expect saved_tray(tab).fragments.map(fragment => fragment.spots.size) == [0]
+}
+
+type Device = mouse | finger
+type Target = paper | point | handle
+
+// `at` is in the window's pixels. The pointer slips down by `slip` before it lifts.
+fn press_at(tab: BrowserTab, device: Device, at: Point, slip: F64 = 0.0) {
+  page = css("html")
+  if device == :finger {
+    tab.finger_down(page, at.x, at.y)
+    if slip > 0.0 { tab.finger_move(page, at.x, at.y + slip) }
+    tab.finger_up()
+  } else {
+    tab.point_at(page, at.x, at.y)
+    tab.pointer_down()
+    tab.point_at(page, at.x, at.y + slip)
+    tab.pointer_up()
+  }
+}
+
+table selector(target: Target) -> Str {
+  :paper  => "#sheet"
+  :point  => "#point-2 .dot"
+  :handle => ".knob.middle .head"
+}
+
+// Presses where the target will be while another screen shows, brings back the sheet by a key, and
+// returns the place. That stands for any control that goes from over the sheet.
+fn begin_off_sheet(tab: BrowserTab, device: Device, target: Target) -> Point {
+  box = tab.bounding_box(css(selector(target)))
+  at = Point { x: box.x + box.width / 2.0, y: box.y + box.height / 2.0 }
+  tab.click("Register")
+  press_at(tab, device, at)
+  tab.press_in("Measure", "enter")
+  at
+}
+
+test "the rest of a press that began off the sheet changes nothing, and a later one does" {
+  set_time_limit(120s)
+  (device, target) = (each(Device.all), each(Target.all))
+  (slip, miss) = (if target == :paper { 0.0 } else { 20.0 }, Point { x: 3.0 })
+  tab = open_wide(quarters("P"))
+  at = begin_off_sheet(tab, device, target)
+  drawn = drawn_at(tab, "#point-1")
+  wait(300ms)
+  press_at(tab, device, at + miss)
+  wait(300ms)
+  press_at(tab, device, at, slip: slip)
+  expect saved_tray(tab) == quarters("P") and tab.is_disabled("Undo")
+  expect drawn_at(tab, "#point-1") == drawn
+
+  wait(1s)
+  press_at(tab, device, at, slip: slip)
+  expect saved_tray(tab) != quarters("P")
+}
+
+test "a press somewhere else plots, however soon it comes" {
+  device = each(Device.all)
+  tab = open_wide(quarters("P"))
+  press_at(tab, device, begin_off_sheet(tab, device, :paper) + Point { x: 60.0 })
+  expect saved_tray(tab).fragments[0].spots.size == 4
 }
