@@ -3,7 +3,7 @@ import codec
 import json
 import test_tabs { BrowserTab, css, wait }
 import ../geometry/point { Point }
-import ../helpers { drawn_at, one_pixel, open_on, quarters, saved_tray }
+import ../helpers { drawn_at, one_pixel, open_on, quarters, saved_tray, scale }
 import ../rules/tray { Tray }
 
 with test_tabs
@@ -113,4 +113,14 @@ test "a press somewhere else plots, however soon it comes" {
   tab = open_wide(quarters("P"))
   press_at(tab, device, begin_off_sheet(tab, device, :paper) + Point { x: 60.0 })
   expect saved_tray(tab).fragments[0].spots.size == 4
+}
+
+test "a pinch still zooms if its first finger lands where she has just tapped" {
+  tab = open_wide(quarters("P"))
+  before = scale(tab)
+  at = begin_off_sheet(tab, :finger, :point)
+  tab.finger_down(css("html"), at.x, at.y)
+  tab.finger_down(css("html"), at.x, at.y + 100.0, finger: 2)
+  tab.finger_move(css("html"), at.x, at.y + 200.0, finger: 2)
+  expect (scale(tab) / before).is_near(2.0, 0.02)
 }

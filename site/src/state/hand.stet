@@ -5,6 +5,7 @@ import widgets/toasts
 import ../geometry/point { Point }
 import ../rules/fragment { Grip, Spot }
 import ./desk
+import ./double_click
 import ./lens
 
 // `offset` goes from the pointer to what it holds, so that nothing jumps as it's picked up. A point
@@ -33,9 +34,22 @@ pub fn press(event: PointerEvent) {
   if @gesture is :holding(_) { let_go() }
   lens.pin()
   @pointers.press(event)
-  @gesture = match grip {
-    some(found) if @pointers.count() == 1 => pick_up(found, event)
-    else => :on_paper
+  is_stray = double_click.began_off_sheet(event)
+  @gesture = if @pointers.count() > 1 {
+    :on_paper
+  } else if is_stray {
+    :idle
+  } else if grip is some(found) {
+    pick_up(found, event)
+  } else {
+    :on_paper
+  }
+}
+
+pub fn count_click(event: PointerEvent) {
+  if double_click.is_counted_from_off_sheet(event) and @pointers.count() == 1 {
+    let_go()
+    @gesture = :idle
   }
 }
 

@@ -28,6 +28,7 @@ pub view Sheet(entry: Entry, arc: Arc?) {
       aria-label="Plot of {entry.fragment.label}"
       tabindex="0"
       on.pointerdown={hand.press(event)}
+      on.mousedown={hand.count_click(event)}
       on.pointermove={hand.move(event)}
       on.pointerup={hand.lift(event)}
       on.wheel={hand.turn_wheel(event)}
