@@ -1,6 +1,6 @@
 import test_tabs { BrowserTab, css }
 import ../helpers { open_on, quarters, saved_tray, spots }
-import ../rules/measuring { Tolerance }
+import ../rules/measuring { Tolerance, in_mm }
 
 with test_tabs
 
@@ -68,4 +68,46 @@ test "a touch on the slider that's canceled puts back the saved error" {
   tab.cancel_touch()
   expect shown(tab) == "0.50, 95.0–106.6 mm, 2" and tab.value(slider) == "0.5"
   expect tab.is_disabled("Undo")
+}
+
+type Ending = let_go | let_go_elsewhere | escape | lift | canceled
+
+// Some of these errors are past the slider's end, or between its steps.
+test "however a drag of the thumb ends, what's shown is what's saved, in one step at most" {
+  set_time_limit(120s)
+  starts: List<(Tolerance, Bool)> = [(0.5, false), (0.5, true), (0.33, true), (3.0, true)]
+  ((error, comes_back), ending) = (each(starts), each(Ending.all))
+  tab = open_at(error)
+  ((from, y), (away, _)) = (thumb(tab, min(in_mm(error), 2.0)), thumb(tab, 1.2))
+  to = if comes_back { from } else { away }
+  if ending is :let_go | :let_go_elsewhere | :escape {
+    tab.point_at(slider, from, y)
+    tab.pointer_down()
+    for x in [away, to] { tab.point_at(slider, x, y) }
+  } else {
+    tab.finger_down(slider, from, y)
+    for x in [away, to] { tab.finger_move(slider, x, y) }
+  }
+
+  held = tab.value(field)
+  if ending == :let_go_elsewhere { tab.point_at(slider, to, 300.0) }
+  if ending == :escape { tab.press("escape") }
+  match ending {
+    :let_go | :let_go_elsewhere | :escape => tab.pointer_up()
+    :lift => tab.finger_up()
+    :canceled => tab.cancel_touch()
+  }
+
+  saved = saved_tray(tab).error
+  expect "{saved}" == if ending is :escape | :canceled { "{error}" } else { held }
+  expect tab.is_disabled("Undo") == (saved == error)
+  before = (shown(tab), tab.value(slider))
+  if saved != error {
+    tab.click("Undo")
+    expect saved_tray(tab).error == error and tab.is_disabled("Undo")
+    tab.click("Redo")
+  }
+
+  tab.reload()
+  expect (shown(tab), tab.value(slider)) == before
 }
