@@ -117,6 +117,8 @@ pub fn remove_made_up() {
 }
 
 pub fn try_error(error: Tolerance) { @trial_error = error }
+pub fn keep_trial_error() { set_error(@trial_error else return) }
+pub fn drop_trial_error() { @trial_error = none }
 
 pub fn set_error(error: Tolerance) { change(changed => changed.error = error) }
 

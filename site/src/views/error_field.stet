@@ -2,6 +2,10 @@
 import ../state/desk
 
 pub view ErrorField() {
+  // An error is only tried out while the thumb is held, and each way of letting go settles it. A
+  // browser sends no change if the thumb ends where it began, or if a touch is canceled.
+  var is_held = false
+
   <div class="error-field">
     <label>
       "Measuring error ±"
@@ -20,7 +24,16 @@ pub view ErrorField() {
       max="2"
       step="0.05"
       value={desk.tray.error}
-      on.input={desk.try_error(value)}
+      on.pointerdown={@is_held = true}
+      on.input={if @is_held { desk.try_error(value) }}
+      on.pointerup={
+        @is_held = false
+        desk.keep_trial_error()
+      }
+      on.pointercancel={
+        @is_held = false
+        desk.drop_trial_error()
+      }
       on.change={desk.set_error(value)}
     />
   </div>
