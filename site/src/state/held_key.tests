@@ -1,7 +1,10 @@
 // An arrow key that's held, and repeats.
+import json
+import random
 import test_tabs { BrowserTab }
 import ../helpers { open_on, quarters, saved_tray }
 import ../rules/fragment { Spot }
+import ../rules/tray { Tray }
 
 with test_tabs
 
@@ -41,4 +44,47 @@ test "undo keeps the last 100 steps" {
   for _ in 0..101 { tab.press_in("Point 2", "up") }
   for _ in 0..100 { tab.press("ctrl+z") }
   expect middle_of_p(tab) == Spot { x: 0.0, y: 50.3 } and tab.is_disabled("Undo")
+}
+
+const targets = ["Point 1", "Point 2", "First handle", "Middle handle", "Measuring error"]
+
+test "each Undo takes back just one press, whatever it moved and however long it was held" {
+  set_time_limit(120s)
+  var chance = random.new(each(0..3))
+  tab = open_on(quarters("P"))
+  var trays: List<Tray> = [saved_tray(tab)]
+  for target in chance.sample(targets, targets.size) {
+    for _ in 0..2 {
+      hold(tab, target, ["up", "down", "left", "right"][chance.below(4)], chance.below(4))
+      if saved_tray(tab) != trays.last() { trays.push(saved_tray(tab)) }
+    }
+  }
+
+  for tray in reverse trays[..trays.size - 1] {
+    tab.click("Undo")
+    expect saved_tray(tab) == tray
+  }
+
+  expect tab.is_disabled("Undo")
+}
+
+type Meanwhile = undo | other_tab | other_edit | other_point
+
+test "a key that's still held after something else has happened begins a new step" {
+  tab = open_on(quarters("P"))
+  tab.focus("Point 2")
+  tab.key_down("up")
+  match each(Meanwhile.all) {
+    :undo => tab.press("ctrl+z")
+    :other_tab => tab.store(:local, "tray", json.encode(quarters("R")))
+    :other_edit => tab.press("delete")
+    :other_point => tab.focus("Point 1")
+  }
+
+  before = saved_tray(tab)
+  for _ in 0..3 { tab.key_repeat("up") }
+  tab.key_up("up")
+  expect saved_tray(tab) != before
+  tab.click("Undo")
+  expect saved_tray(tab) == before
 }
