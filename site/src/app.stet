@@ -36,6 +36,7 @@ view Page() {
   <div
     class="app"
     on.keydown={if @listener.press(event, commands) is some(command) { run(command) }}
+    on.focusout={desk.end_key_step()}
   >
     <Masthead/>
     if desk.is_unreadable { <UnreadableWarning/> }

@@ -21,6 +21,9 @@ data Step { tray: Tray, chosen_id: Int? }
 var history = History<Step>.new(max_steps: 100)
 var chosen_id: Int? = none
 
+// Whether the last step to undo is that of a key which may still be held.
+var is_key_step_open = false
+
 // The open fragment as it is partway through a drag. It's only saved once that's over.
 pub var draft: Fragment? = none
 
@@ -55,7 +58,8 @@ pub fn choose(id: Int) {
 }
 
 // Makes one step that can be undone. If the tray refuses it, this says why and returns false.
-pub fn change(make_change: fn(edit Tray) fails Refusal) -> ignorable Bool {
+// Changes that are made `by_key` share one step, until `end_key_step` or any other change.
+pub fn change(make_change: fn(edit Tray) fails Refusal, by_key: Bool = false) -> ignorable Bool {
   @store.read_again()
   drop_drafts()
   var next = copy @store.value
@@ -65,20 +69,26 @@ pub fn change(make_change: fn(edit Tray) fails Refusal) -> ignorable Bool {
   }
 
   if next != @store.value {
-    @history.record(present())
+    if not (by_key and @is_key_step_open) { @history.record(present()) }
+    @is_key_step_open = by_key
     @store.set(next)
   }
 
   true
 }
 
-pub fn change_current(make_change: fn(edit Fragment) fails Refusal) -> ignorable Bool {
+pub fn end_key_step() { @is_key_step_open = false }
+
+pub fn change_current(
+  make_change: fn(edit Fragment) fails Refusal,
+  by_key: Bool = false,
+) -> ignorable Bool {
   id = @saved_entry?.fragment.id else return false
   change(changed => {
     var fragment = copy (changed.find(id) else return)
     make_change(edit fragment)
     changed.update(fragment)
-  })
+  }, by_key: by_key)
 }
 
 // A typed ware arrives as its field is left, which is after a press on the sheet has begun a drag.
@@ -120,7 +130,9 @@ pub fn try_error(error: Tolerance) { @trial_error = error }
 pub fn keep_trial_error() { set_error(@trial_error else return) }
 pub fn drop_trial_error() { @trial_error = none }
 
-pub fn set_error(error: Tolerance) { change(changed => changed.error = error) }
+pub fn set_error(error: Tolerance, by_key: Bool = false) {
+  change(changed => changed.error = error, by_key: by_key)
+}
 
 pub fn begin_draft() { @draft = @saved_entry?.fragment }
 
@@ -153,6 +165,7 @@ fn present() -> Step {
 }
 
 fn restore(step: Step) {
+  end_key_step()
   drop_drafts()
   @chosen_id = step.chosen_id
   @store.set(step.tray)
@@ -161,5 +174,6 @@ fn restore(step: Step) {
 // After another tab has saved, an undo or a drag here would erase its work.
 fn forget_steps() {
   @history.clear()
+  end_key_step()
   drop_drafts()
 }

@@ -137,6 +137,7 @@ table direction(key: Str) -> Point? {
 pub fn press_key_on(grip: Grip, event: KeyEvent) {
   if event.ctrl or event.meta or event.alt { return }
   if direction(event.key) is some(way) {
+    if not event.repeat { desk.end_key_step() }
     nudge(grip, way * if event.shift { 1.0 } else { 0.1 })
   } else if event.key is "Delete" | "Backspace" and grip is :point(at) and not event.repeat {
     desk.change_current(fragment => fragment.remove_point(at))
@@ -151,7 +152,8 @@ pub fn press_key_on(grip: Grip, event: KeyEvent) {
 fn nudge(grip: Grip, step: Point) {
   lens.pin()
   desk.change_current(
-    fragment => fragment.move(grip, (fragment.position_of(grip) else return) + step)
+    fragment => fragment.move(grip, (fragment.position_of(grip) else return) + step),
+    by_key: true,
   )
 }
 
