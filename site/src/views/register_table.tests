@@ -1,8 +1,9 @@
 import csv
-import test_tabs { BrowserTab, css }
+import test_tabs { BrowserTab, css, role }
 import ../helpers {
   bowl, four_marked, lettered, marked, open_mixed_tray, open_on, open_tray, quarters,
 }
+import ../rules/fragment { Name }
 
 with test_tabs
 
@@ -101,4 +102,33 @@ test "marks that are too many for one line still wrap" {
   boxes = tab.bounding_boxes(css("tbody tr:first-child .marks > span"))
   expect boxes.size == 12 and boxes[11].y > boxes[0].y
   expect_no_broken_mark(tab)
+}
+
+fn open_filter(wares: [(Name, Name)]) -> BrowserTab {
+  points = quarters("P").fragments[0].spots
+  tab = open_tray(wares.map(((label, ware)) => (label, ware, points)))
+  tab.click("Register")
+  tab.click("Filter by Ware")
+  tab
+}
+
+fn choices(tab: BrowserTab) -> List<Text> { tab.texts(css("label:has([type=checkbox])")) }
+
+fn column(tab: BrowserTab, number: Int) -> List<Text> {
+  tab.texts(css("tbody td:nth-child({number})"))
+}
+
+test "the filter offers a ware once, and its rows and the download keep their own spellings" {
+  tab = open_filter([("A", "Haji"), ("B", "haji"), ("S", "Sue"), ("D", "Ｈａｊｉ")])
+  expect choices(tab) == ["Haji 3", "Sue 1"]
+  tab.click(role(:checkbox, "Haji"))
+  expect column(tab, 1) == ["A", "B", "D"] and column(tab, 2) == ["Haji", "haji", "Ｈａｊｉ"]
+  tab.press("escape")
+  tab.click("Download as CSV")
+  expect tab.downloads()[0].text().lines()[1..] == [
+    "A,Haji,Measured,0.50,95.0,106.6,100.4,78.9,25.0,1,",
+    "B,haji,Measured,0.50,95.0,106.6,100.4,78.9,25.0,1,",
+    "S,Sue,Measured,0.50,95.0,106.6,100.4,78.9,25.0,2,",
+    "D,Ｈａｊｉ,Measured,0.50,95.0,106.6,100.4,78.9,25.0,1,",
+  ]
 }
