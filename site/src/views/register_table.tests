@@ -1,5 +1,6 @@
 import csv
-import test_tabs { BrowserTab, css, role }
+import random
+import test_tabs { BrowserTab, css, role, wait }
 import ../helpers {
   bowl, four_marked, lettered, marked, open_mixed_tray, open_on, open_tray, quarters,
 }
@@ -131,4 +132,41 @@ test "the filter offers a ware once, and its rows and the download keep their ow
     "S,Sue,Measured,0.50,95.0,106.6,100.4,78.9,25.0,2,",
     "D,Ｈａｊｉ,Measured,0.50,95.0,106.6,100.4,78.9,25.0,1,",
   ]
+}
+
+// Each list is one ware's spellings, and the lists are in alphabetical order.
+const spellings: List<List<Name>> = [
+  ["Haji", "haji", "Ｈａｊｉ"],
+  ["Sue 1", "SUE １"],
+  ["Sue ①"],
+  ["Sue, Ⅱ", "sue, ii"],
+  ["スエ", "ｽｴ"],
+]
+
+test "each ware is offered as it's first spelled, and its choice and a search find all its rows" {
+  set_time_limit(120s)
+  var chance = random.new(each(0..4))
+  drawn = List.filled_by(10, at => {
+    names = spellings[chance.below(spellings.size)]
+    (Name("F{at}"), names[chance.below(names.size)])
+  })
+
+  wares =
+    spellings.map(names => drawn.filter(row => names.has(row.1))).filter(rows => rows.size > 0)
+  tab = open_filter(drawn)
+  expect choices(tab) == wares.map(rows => "{rows[0].1} {rows.size}")
+  for rows in wares {
+    box = role(:checkbox, rows[0].1)
+    tab.click(box)
+    expect column(tab, 1) == rows.map(row => Text(row.0))
+    expect column(tab, 2) == rows.map(row => Text(row.1))
+    tab.click(box)
+  }
+
+  tab.press("escape")
+  for (label, ware) in drawn {
+    tab.type("Search", ware)
+    wait(1s)
+    expect column(tab, 1).has(label)
+  }
 }
