@@ -8,10 +8,12 @@ import ./grouping { copies }
 import ./lengths { Mm, Percent }
 import ./measuring { Reason }
 
+// `ware` is as the fragment spells it, and `ware_key` is the same for every spelling of one ware.
 pub data Row {
   id: Int,
   label: Text,
   ware: Text,
+  ware_key: Text,
   finding: Text,
   low: Mm? = none,
   high: Mm? = none,
@@ -100,7 +102,7 @@ spec fn length_in(row: Row, number: Int) -> Int {
 spec fn reports(row: Row, entry: Entry) -> Bool {
   is_named =
     (row.id, row.label, row.ware) == (entry.fragment.id, entry.fragment.label, entry.fragment.ware)
-  is_named and match entry.finding {
+  is_named and row.ware_key == name_key(row.ware) and match entry.finding {
     :measured(found) => row.finding == "Measured"
       and row.low == found.band.low
       and row.high == found.band.high
@@ -115,6 +117,7 @@ spec fn reports(row: Row, entry: Entry) -> Bool {
         id: row.id,
         label: row.label,
         ware: row.ware,
+        ware_key: row.ware_key,
         finding: row.finding,
         marks: row.marks,
       }
@@ -143,7 +146,8 @@ fn row_of(entry: Entry, census: Census, cells: Map<Int, Text>) -> Row {
   }
 
   marks = cells.get(fragment.id) else ""
-  named = Row { id: fragment.id, label: fragment.label, ware: fragment.ware, finding, marks }
+  (ware, ware_key) = (fragment.ware, name_key(fragment.ware))
+  named = Row { id: fragment.id, label: fragment.label, ware, ware_key, finding, marks }
   piece = entry.piece else return named
   Row {
     ..named,

@@ -1,14 +1,18 @@
 // Every fragment's results, to sort, search and download.
 import icons { Icon }
-import extra/data_table { DataTable }
+import locale
+import extra/data_table { DataTable, FilterOption }
+import ../rules/census { Census }
+import ../rules/fragment { name_key }
 import ../rules/register
+import ../rules/tally { tallies }
 import ../state/desk
 import ../state/screen
 
 pub view RegisterTable() {
   live columns = [
     data_table.column("label", "Label"),
-    data_table.column("ware", "Ware", filter: true),
+    data_table.column("ware_key", "Ware", options: ware_options(desk.census), also_shows: ["ware"]),
     data_table.column("finding", "Finding", filter: true),
     data_table.column("low", "Narrowest (mm)"),
     data_table.column("high", "Widest (mm)"),
@@ -35,6 +39,8 @@ pub view RegisterTable() {
       view cell(row, field) {
         if field == "label" {
           <button class="link" on.click={screen.open_fragment(row.id)}>{row.label}</button>
+        } else if field == "ware_key" {
+          {row.ware}
         } else if field == "marks" and row.marks != "" {
           <Marks text={row.marks}/>
         } else {
@@ -43,6 +49,13 @@ pub view RegisterTable() {
       }
     </DataTable>
   </section>
+}
+
+fn ware_options(census: Census) -> List<FilterOption> {
+  var options =
+    tallies(census).map(ware => FilterOption { value: name_key(ware.name), label: ware.name })
+  locale.sort_by(edit options, option => option.label)
+  options
 }
 
 // Each mark is kept on one line with its semicolon, so a line can only break at the space after it.
