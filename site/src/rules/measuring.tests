@@ -1,4 +1,7 @@
 import ../geometry/samples { Sherd, allows, points_at }
+import ../helpers { spots }
+import ./entry { Entry }
+import ./fragment { Fragment }
 
 fn chord(half_width: F64, rise: F64) -> List<Point> {
   points_at([(-half_width, 0.0), (0.0, rise), (half_width, 0.0)])
@@ -143,4 +146,17 @@ test "a fragment's length is its true rim's, less the widest gap between its poi
   widest_gap = max(360.0 - F64(sherd.degrees), F64(sherd.degrees) / 13.0)
   expected = F64(sherd.diameter) / 2.0 * (360.0 - widest_gap).to_radians()
   expect to_float(found.length).is_near(expected, 0.051)
+}
+
+test "a fragment of just eight errors is measured a tenth to the right of the origin too" {
+  fragment = Fragment {
+    id: 1,
+    label: "A",
+    ware: "Haji",
+    spots: spots([(0.1, 0.0), (2.1, 2.0), (4.1, 0.0)]),
+  }
+
+  piece = Entry(fragment, 0.5).piece else panic("this can be measured")
+  expect piece.band == Band { low: 3.0, high: 6.0 } and piece.reading == 4.0
+  expect measure(points_at([(0.1, 0.0), (2.1, 2.0), (4.09, 0.0)]), 0.5) is :undetermined(:too_short)
 }
