@@ -160,3 +160,27 @@ test "a fragment of just eight errors is measured a tenth to the right of the or
   expect piece.band == Band { low: 3.0, high: 6.0 } and piece.reading == 4.0
   expect measure(points_at([(0.1, 0.0), (2.1, 2.0), (4.09, 0.0)]), 0.5) is :undetermined(:too_short)
 }
+
+type Offset = Int where -900_00 <= it <= 900_00
+type Slope = Int where 0 <= it <= 4
+
+// This works in hundredths of a millimeter, where lengths can be compared exactly. Each direction
+// is 25 long, and moving an end by a hundredth gives spans on both sides of the limit.
+test "a fragment is too short exactly if it's under eight errors across, wherever it lies" (
+  x: Offset,
+  y: Offset,
+  error: Tolerance,
+  slope: Slope,
+) {
+  (across, up) = [(25, 0), (0, 25), (15, 20), (-20, 15), (7, 24)][slope]
+  limit = 8 * error.units
+  for wider in -1..=1 {
+    for higher in -1..=1 {
+      (dx, dy) = (across * limit / 25 + wider, up * limit / 25 + higher)
+      corners = [(x, y), (x + (dx - dy) / 2, y + (dx + dy) / 2), (x + dx, y + dy)]
+      points = points_at(corners.map(((a, b)) => (F64(a) / 100.0, F64(b) / 100.0)))
+      is_too_short = measure(points, error) is :undetermined(:too_short)
+      expect is_too_short == (dx * dx + dy * dy < limit * limit)
+    }
+  }
+}
