@@ -18,6 +18,10 @@ pub fn error_for(miss: F64) -> Tolerance? {
 // A fragment that's under this many measuring errors across is just a smudge of points.
 const least_span = 8.0
 
+// A span that's on that limit may be rounded to just under it. Points are kept to 0.01 mm, so one
+// that really is under it is short by over 1e-6 mm, which `fitting.slack` would let through.
+const span_slack = 1e-9
+
 pub data Measurement {
   band: Band,
   length: Length,
@@ -47,7 +51,7 @@ pub fn best_arc(points: [Point], guide: Arc? = none) -> Arc? {
 
 fn bound(points: [Point], error: F64, guide: Arc?) -> Measurement {
   if not has_three(points) { fail Reason.too_few }
-  if points.all(a => points.all(b => a.distance_to(b) < least_span * error)) {
+  if points.all(a => points.all(b => a.distance_to(b) < least_span * error - span_slack)) {
     fail Reason.too_short
   }
 

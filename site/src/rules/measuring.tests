@@ -184,3 +184,9 @@ test "a fragment is too short exactly if it's under eight errors across, whereve
     }
   }
 }
+
+// This is 39.999996 mm across, and no two points come closer to the limit from under it.
+test "a fragment that's the least bit under eight errors is still too short" {
+  points = points_at([(0.0, 0.0), (-15.0, 20.0), (2.19, 39.94)])
+  expect measure(points, 5.0) is :undetermined(:too_short)
+}
