@@ -4,7 +4,7 @@ import ../rules/marks { Mark }
 import ../rules/tray { Tray }
 import ../helpers {
   bowl, four_marked, horseshoe, horseshoe_tray, lettered, marked, open_bowl, open_on, open_tray,
-  saved_tray,
+  quarters, saved_tray,
 }
 
 with test_tabs
@@ -394,4 +394,20 @@ test "marks follow a new label, through a reload, a saved file and a CSV" {
     "3. Different vessels: B, D",
     "4. Same vessel: Z, B",
   ]
+}
+
+test "a file of just \{} isn't a saved tray, and an empty tray that was saved still opens" {
+  tab = open_on(quarters("P"))
+  open_file(tab, "blank.json", `{}`)
+  expect question(tab) == "" and saved_tray(tab) == quarters("P") and tab.is_disabled("Undo")
+  expect tab.is_visible("blank.json wasn't opened. It isn't a saved tray.")
+
+  pick(tab, "Start an empty tray")
+  tab.click("Go ahead")
+  pick(tab, "Save to a file")
+  tab.click("Undo")
+  open_file(tab, "tray.json", tab.downloads()[0].body)
+  expect question(tab) == "This replaces the whole tray, so your 1 fragment would go."
+  tab.click("Go ahead")
+  expect saved_tray(tab) == Tray()
 }
