@@ -411,3 +411,21 @@ test "a file of just \{} isn't a saved tray, and an empty tray that was saved st
   tab.click("Go ahead")
   expect saved_tray(tab) == Tray()
 }
+
+test "a file is taken for a saved tray only if it lists the fragments, whatever else it has" {
+  set_time_limit(120s)
+  tab = open_on(quarters("P"))
+  members = [`"fragments":[]`, `"error":0.5`, `"marks":[]`, `"next_id":1`]
+  for choice in 0..16 {
+    chosen = [0, 1, 2, 3].filter(at => (choice >> at) % 2 == 1).map(at => members[at])
+    open_file(tab, "{choice}.json", "\{ {chosen.join(",")} }")
+    if chosen.has(members[0]) {
+      tab.click("Cancel")
+    } else {
+      expect question(tab) == ""
+      expect tab.is_visible("{choice}.json wasn't opened. It isn't a saved tray.")
+    }
+  }
+
+  expect saved_tray(tab) == quarters("P") and tab.is_disabled("Undo")
+}
