@@ -98,10 +98,7 @@ fn read_text(file: File) -> Text? {
 }
 
 fn open_saved(name: Str, text: Str) {
-  saved = json.decode_strict<SavedTray>(text) catch _ {
-    return refuse(name, "It isn't a saved tray.")
-  }
-
+  saved = SavedTray.from_file(text) else return refuse(name, "It isn't a saved tray.")
   _ = saved.open() catch refusal { return refuse(name, "{refusal}") }
   opener.open(:saved(name, saved))
 }

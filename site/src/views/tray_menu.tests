@@ -152,7 +152,7 @@ test "however the example is edited, the page says that it's there, and removes 
 
 test "a fragment can be added to a file's tray that has used up its ids" {
   tab = open_bowl()
-  open_file(tab, "tray.json", `{"next_id":9223372036854775807}`)
+  open_file(tab, "tray.json", `{"fragments":[],"next_id":9223372036854775807}`)
   tab.click("Go ahead")
   tab.click("New fragment")
   tab.reload()
