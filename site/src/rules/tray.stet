@@ -264,8 +264,8 @@ pub type SavedTray {
 
 pub SavedTray is Json
 
-// Every field has a default, so a file that doesn't list the fragments would pass for an empty tray.
-// The page always lists them, even if there are none.
+// Every field has a default, so a file that doesn't list the fragments would pass for an empty
+// tray. The page always lists them, even if there are none.
 pub fn SavedTray.from_file(text: Str) -> SavedTray? {
   file = json.parse(text) catch _ { return none }
   if not file.at("fragments").has_value() { return none }

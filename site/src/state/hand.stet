@@ -46,6 +46,7 @@ pub fn press(event: PointerEvent) {
   }
 }
 
+// A slow double click is only known to be one just after its second press has begun.
 pub fn count_click(event: PointerEvent) {
   if double_click.is_counted_from_off_sheet(event) and @pointers.count() == 1 {
     let_go()
