@@ -1,4 +1,5 @@
 // What the page's tests share.
+import codec
 import json
 import test_tabs { BrowserTab, css, open_blank_tab }
 import ./geometry/point { Point }
@@ -30,11 +31,36 @@ fn load(tab: BrowserTab, tray: Tray) -> BrowserTab {
   tab
 }
 
-// A PNG, in base 64.
-pub const one_pixel =
-  "iVBORw0KGgoAAAANSUhEUgAAAAEAAAABCAYAAAAfFcSJAAAADUlEQVR42mNk+M9QDwADhgGAWjR9awAAAABJRU5ErkJggg=="
+// Chooses a file with the Open button.
+pub fn open_file(tab: BrowserTab, name: Str, contents: [u8]) {
+  tab.add_file(name, "text/plain", contents)
+  tab.type(css("input[type=file][accept*=csv]"), name)
+}
+
+pub fn pick_from_menu(tab: BrowserTab, item: Str) {
+  tab.click("Tray")
+  tab.click(item)
+}
+
+// Chooses a file with "Trace a scan", which then asks for its width.
+pub fn choose_scan(tab: BrowserTab, contents: [u8]) {
+  tab.add_file("scan.png", "image/png", contents)
+  tab.type(css("input[accept^=image]"), "scan.png")
+}
+
+pub fn one_pixel_png() -> List<u8> {
+  codec.from_base64(
+    "iVBORw0KGgoAAAANSUhEUgAAAAEAAAABCAYAAAAfFcSJAAAADUlEQVR42mNk+M9QDwADhgGAWjR9awAAAABJRU5ErkJggg=="
+  ) else panic("this is base 64")
+}
+
+// What a press on the sheet can land on.
+pub type Target = paper | point | handle
 
 pub fn show_vessels(tab: BrowserTab) { tab.click(css("[role=tab]", showing: "Vessels")) }
+
+// This is on the Vessels screen.
+pub fn shown_eve(tab: BrowserTab) -> Text { tab.texts(css(".summary dd"))[2] }
 
 pub fn spots(pairs: [(F64, F64)]) -> List<Spot> {
   pairs.map(((x, y)) => Spot.near(Point { x, y }) else panic("this is off the sheet"))
@@ -72,7 +98,7 @@ pub fn numbers(tab: BrowserTab, selector: Str, attribute: Str) -> List<F64> {
   text.replace("(", " ").replace(")", " ").words().list().filter_map(word => word.to_float())
 }
 
-// Where a mark or a knob's foot is, in the sheet's own units.
+// Where a point or a knob's foot is, in the sheet's own units.
 pub fn drawn_at(tab: BrowserTab, selector: Str) -> Point {
   found = numbers(tab, selector, "transform")
   Point { x: found[0], y: found[1] }
@@ -121,42 +147,33 @@ pub fn tray_of(finds: [Find]) -> Tray {
 // This is 94.6 to 106.3 mm, 78.5 mm long and 24.9%. Four fit round one rim, and five don't.
 pub fn quarter() -> List<Spot> { spots([(-35.36, 35.36), (0.0, 50.0), (35.36, 35.36)]) }
 
-// A Haji fragment for each letter. Each is a quarter, except that G and H are two thirds of the
-// same rim, W is a quarter of a wider one, and U and V are undetermined.
+// A Haji fragment for each letter, which is its label.
 pub fn lettered(letters: Str) -> Tray {
   var tray = Tray()
-  for letter in letters.chars {
-    points = match letter {
-      'G' | 'H' => rim(100.0, 240.0)
-      'W' => spots([(-42.43, 42.43), (0.0, 60.0), (42.43, 42.43)])
-      'U' | 'V' => spots([(0.0, 0.0), (10.0, 0.0), (20.0, 0.0)])
-      else => quarter()
-    }
-
-    _ = tray.add("{letter}", "Haji", spots: points)
-  }
-
+  for letter in letters.chars { _ = tray.add("{letter}", "Haji", spots: points_of(letter)) }
   tray
 }
 
-// Quarters of Haji rims, for their vessels' diameters. P is recorded as 100.4 mm, Q as 100.5, R as
-// 103.2 and W as 120.6. U is undetermined.
-pub fn quarters(letters: Str) -> Tray {
-  var tray = Tray()
-  for letter in letters.chars {
-    points = match letter {
-      'P' => [(-35.5, 35.5), (0.0, 50.2), (35.5, 35.5)]
-      'Q' => [(-35.53, 35.53), (0.0, 50.25), (35.53, 35.53)]
-      'R' => [(-36.49, 36.49), (0.0, 51.6), (36.49, 36.49)]
-      'W' => [(-42.64, 42.64), (0.0, 60.3), (42.64, 42.64)]
-      'U' => [(0.0, 0.0), (10.0, 0.0), (20.0, 0.0)]
-      else => panic("there's no such quarter")
-    }
+// A letter stands for the same points in every test.
+pub fn points_of(letter: Char) -> List<Spot> {
+  match letter {
+    'A'..='E' => quarter()
 
-    _ = tray.add("{letter}", "Haji", spots: spots(points))
+    // Two thirds of the same rim.
+    'G' | 'H' => rim(100.0, 240.0)
+
+    // Quarters that are recorded as 100.4, 100.5 and 103.2 mm.
+    'P' => spots([(-35.5, 35.5), (0.0, 50.2), (35.5, 35.5)])
+    'Q' => spots([(-35.53, 35.53), (0.0, 50.25), (35.53, 35.53)])
+    'R' => spots([(-36.49, 36.49), (0.0, 51.6), (36.49, 36.49)])
+
+    // These are straight, so they're undetermined.
+    'U' | 'V' => spots([(0.0, 0.0), (10.0, 0.0), (20.0, 0.0)])
+
+    // A wider quarter, of 120.6 mm. It shares a diameter with A at ±1, but not at ±0.5.
+    'W' => spots([(-42.64, 42.64), (0.0, 60.3), (42.64, 42.64)])
+    else => panic("there's no such letter")
   }
-
-  tray
 }
 
 pub fn id_of(tray: Tray, label: Str) -> Int {
@@ -171,7 +188,7 @@ pub fn marked(take tray: Tray, made: [(Kind, Str)]) -> Tray {
   tray
 }
 
-// The ticket's first case, which is A with B, C, and D.
+// Four quarters that would be one vessel, but that their marks make three: A with B, C, and D.
 pub fn four_marked() -> Tray {
   marked(lettered("ABCD"), [
     (:different, "AC"), (:different, "CD"), (:different, "BD"), (:same, "AB"),

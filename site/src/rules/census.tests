@@ -1,15 +1,9 @@
 import random
 import ../geometry/point { Point }
+import ../helpers { bowl, rim }
 import ./fragment { Coordinate, Fragment, Handles, Name, Spot }
 import ./lengths { Band }
 import ./measuring { Tolerance }
-
-fn rim(diameter: F64, degrees: F64) -> List<Spot> {
-  List.filled_by(9, at => {
-    Spot.near(Point.toward(degrees.to_radians() * F64(at) / 8.0) * (diameter / 2.0))
-      else panic("this is on the sheet")
-  })
-}
 
 fn census_of(sherds: [(Name, F64, F64)]) -> Census {
   var tray = Tray()
@@ -47,8 +41,7 @@ test "three pieces of over half a rim each are three pots, though they add up to
 }
 
 test "an arc that fits gives the reading, one that doesn't is passed over, and neither moves the band" {
-  spots = [Spot { x: -30.0, y: 0.0 }, Spot { x: 0.0, y: 10.0 }, Spot { x: 30.0, y: 0.0 }]
-  var fragment = Fragment { id: 1, label: "A", ware: "Haji", spots }
+  var fragment = Fragment { id: 1, label: "A", ware: "Haji", spots: bowl }
   (middle, expected) = each((10.0, 100.0), (9.6, 103.4), (9.0, 100.0))
   fragment.move(:handle(:middle), Point { y: middle })
   piece = Entry(fragment, 0.5).piece else panic("this can be measured")
@@ -58,8 +51,7 @@ test "an arc that fits gives the reading, one that doesn't is passed over, and n
 
 // The arc is 900 / 9.2 + 9.2 across, and misses the middle point by 0.8.
 test "it's the tray's own error that an arc has to be within, to give the reading" {
-  spots = [Spot { x: -30.0, y: 0.0 }, Spot { x: 0.0, y: 10.0 }, Spot { x: 30.0, y: 0.0 }]
-  var fragment = Fragment { id: 1, label: "A", ware: "Haji", spots }
+  var fragment = Fragment { id: 1, label: "A", ware: "Haji", spots: bowl }
   fragment.move(:handle(:middle), Point { y: 9.2 })
   expect Entry(fragment, 0.8).piece?.reading == 107.0
   expect Entry(fragment, 0.79).piece?.reading == 100.0
@@ -67,14 +59,13 @@ test "it's the tray's own error that an arc has to be within, to give the readin
 
 // This arc is within error, and 91.85 mm across. The band is rounded inward, and starts at 91.9.
 test "an arc at the very end of what fits is recorded inside the band" {
-  spots = [Spot { x: -30.0, y: 0.0 }, Spot { x: 0.0, y: 10.0 }, Spot { x: 30.0, y: 0.0 }]
   handles = Handles {
     start: Spot { x: -29.68, y: -0.38 },
     middle: Spot { x: 0.0, y: 10.5 },
     end: Spot { x: 29.68, y: -0.38 },
   }
 
-  entry = Entry(Fragment { id: 1, label: "A", ware: "Haji", spots, handles }, 0.5)
+  entry = Entry(Fragment { id: 1, label: "A", ware: "Haji", spots: bowl, handles }, 0.5)
   expect entry.piece?.reading == 91.9 and entry.share() == 22.3
 }
 

@@ -69,7 +69,7 @@ test "the count doesn't depend on where in the tray the fragments that are told 
   expect ends(tray) == (10, 10)
 }
 
-// What follows is a slow model, from the ticket's words.
+// What follows is a slow model of README.md's rules for marks. Keep it apart from the code.
 
 fn chained_to(id: Int, made: [Mark]) -> List<Int> {
   var found: List<Int> = [id]

@@ -1,9 +1,11 @@
 // A double click whose first half puts the sheet under its second.
-import codec
 import json
 import test_tabs { BrowserTab, css, wait }
 import ../geometry/point { Point }
-import ../helpers { drawn_at, one_pixel, open_on, quarters, saved_tray, scale }
+import ../helpers {
+  Target, choose_scan, drawn_at, lettered, one_pixel_png, open_file, open_on, pick_from_menu,
+  saved_tray, scale,
+}
 import ../rules/tray { Tray }
 
 with test_tabs
@@ -18,13 +20,12 @@ fn open_wide(tray: Tray) -> BrowserTab {
 }
 
 test "a double click on Cancel leaves the tray and its steps, and a click a second later plots" {
-  tab = open_wide(quarters("P"))
+  tab = open_wide(lettered("P"))
   tab.click("New fragment")
   tab.click("Undo")
-  tab.click("Tray")
-  tab.click("Start an empty tray")
+  pick_from_menu(tab, "Start an empty tray")
   tab.double_click("Cancel")
-  expect saved_tray(tab) == quarters("P") and tab.is_visible("Vessels 1") and tab.is_enabled("Redo")
+  expect saved_tray(tab) == lettered("P") and tab.is_visible("Vessels 1") and tab.is_enabled("Redo")
   wait(1s)
   tab.pointer_down()
   tab.pointer_up()
@@ -32,20 +33,18 @@ test "a double click on Cancel leaves the tray and its steps, and a click a seco
 }
 
 test "a double click on Go ahead opens the saved tray as it is" {
-  tab = open_wide(quarters("P"))
-  tab.add_file("tray.json", "application/json", json.encode(quarters("R")))
-  tab.type(css("input[type=file][accept*=csv]"), "tray.json")
+  tab = open_wide(lettered("P"))
+  open_file(tab, "tray.json", json.encode(lettered("R")))
   tab.double_click("Go ahead")
-  expect saved_tray(tab) == quarters("R") and tab.texts(css(".figure"))[0] == "97.8–109.4 mm"
+  expect saved_tray(tab) == lettered("R") and tab.texts(css(".figure"))[0] == "97.8–109.4 mm"
 }
 
 test "a double click lays a scan, and plots nothing" {
-  tab = open_wide(quarters("P"))
-  tab.add_file("scan.png", "image/png", codec.from_base64(one_pixel) else [])
-  tab.type(css("input[accept^=image]"), "scan.png")
+  tab = open_wide(lettered("P"))
+  choose_scan(tab, one_pixel_png())
   tab.type("Width of the picture", "200")
   tab.double_click("Lay it on the sheet")
-  expect saved_tray(tab) == quarters("P") and tab.is_visible("Put the scan away")
+  expect saved_tray(tab) == lettered("P") and tab.is_visible("Put the scan away")
 }
 
 test "a double click adds the first fragment, with no points" {
@@ -55,7 +54,6 @@ test "a double click adds the first fragment, with no points" {
 }
 
 type Device = mouse | finger
-type Target = paper | point | handle
 
 // `at` is in the window's pixels. The pointer slips down by `slip` before it lifts.
 fn press_at(tab: BrowserTab, device: Device, at: Point, slip: F64 = 0.0) {
@@ -93,30 +91,30 @@ test "the rest of a press that began off the sheet changes nothing, and a later 
   set_time_limit(120s)
   (device, target) = (each(Device.all), each(Target.all))
   (slip, miss) = (if target == :paper { 0.0 } else { 20.0 }, Point { x: 3.0 })
-  tab = open_wide(quarters("P"))
+  tab = open_wide(lettered("P"))
   at = begin_off_sheet(tab, device, target)
   drawn = drawn_at(tab, "#point-1")
   wait(300ms)
   press_at(tab, device, at + miss)
   wait(300ms)
   press_at(tab, device, at, slip: slip)
-  expect saved_tray(tab) == quarters("P") and tab.is_disabled("Undo")
+  expect saved_tray(tab) == lettered("P") and tab.is_disabled("Undo")
   expect drawn_at(tab, "#point-1") == drawn
 
   wait(1s)
   press_at(tab, device, at, slip: slip)
-  expect saved_tray(tab) != quarters("P")
+  expect saved_tray(tab) != lettered("P")
 }
 
 test "a press somewhere else plots, however soon it comes" {
   device = each(Device.all)
-  tab = open_wide(quarters("P"))
+  tab = open_wide(lettered("P"))
   press_at(tab, device, begin_off_sheet(tab, device, :paper) + Point { x: 60.0 })
   expect saved_tray(tab).fragments[0].spots.size == 4
 }
 
 test "a pinch still zooms if its first finger lands where she has just tapped" {
-  tab = open_wide(quarters("P"))
+  tab = open_wide(lettered("P"))
   before = scale(tab)
   at = begin_off_sheet(tab, :finger, :point)
   tab.finger_down(css("html"), at.x, at.y)

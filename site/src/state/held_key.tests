@@ -2,7 +2,7 @@
 import json
 import random
 import test_tabs { BrowserTab }
-import ../helpers { open_on, quarters, saved_tray }
+import ../helpers { lettered, open_on, saved_tray }
 import ../rules/fragment { Spot }
 import ../rules/tray { Tray }
 
@@ -17,21 +17,22 @@ fn hold(tab: BrowserTab, target: Str, key: Str, repeats: Int) {
 
 fn middle_of_p(tab: BrowserTab) -> Spot? { saved_tray(tab).labeled("P")?.spots[1] }
 
-// The ticket's 110 repeats count the first.
+// The key moves the point 110 times, once as it goes down and once for each of 109 repeats. That's
+// more than the 100 steps that Undo keeps.
 test "a key that's held for 110 repeats is one step, and leaves a deleted fragment to undo" {
   set_time_limit(120s)
-  tab = open_on(quarters("RP"))
+  tab = open_on(lettered("RP"))
   tab.click("Delete this fragment")
   hold(tab, "Point 2", "up", 109)
   expect middle_of_p(tab) == Spot { x: 0.0, y: 61.2 }
   tab.click("Undo")
   expect middle_of_p(tab) == Spot { x: 0.0, y: 50.2 } and saved_tray(tab).labeled("R") is none
   tab.click("Undo")
-  expect saved_tray(tab) == quarters("RP")
+  expect saved_tray(tab) == lettered("RP")
 }
 
 test "separate presses are separate steps" {
-  tab = open_on(quarters("P"))
+  tab = open_on(lettered("P"))
   for _ in 0..3 { tab.press_in("Point 2", "up") }
   expect middle_of_p(tab) == Spot { x: 0.0, y: 50.5 }
   tab.click("Undo")
@@ -40,7 +41,7 @@ test "separate presses are separate steps" {
 
 test "undo keeps the last 100 steps" {
   set_time_limit(120s)
-  tab = open_on(quarters("P"))
+  tab = open_on(lettered("P"))
   for _ in 0..101 { tab.press_in("Point 2", "up") }
   for _ in 0..100 { tab.press("ctrl+z") }
   expect middle_of_p(tab) == Spot { x: 0.0, y: 50.3 } and tab.is_disabled("Undo")
@@ -51,7 +52,7 @@ const targets = ["Point 1", "Point 2", "First handle", "Middle handle", "Measuri
 test "each Undo takes back just one press, whatever it moved and however long it was held" {
   set_time_limit(120s)
   var chance = random.new(each(0..3))
-  tab = open_on(quarters("P"))
+  tab = open_on(lettered("P"))
   var trays: List<Tray> = [saved_tray(tab)]
   for target in chance.sample(targets, targets.size) {
     for _ in 0..2 {
@@ -71,12 +72,12 @@ test "each Undo takes back just one press, whatever it moved and however long it
 type Meanwhile = undo | other_tab | other_edit | other_point
 
 test "a key that's still held after something else has happened begins a new step" {
-  tab = open_on(quarters("P"))
+  tab = open_on(lettered("P"))
   tab.focus("Point 2")
   tab.key_down("up")
   match each(Meanwhile.all) {
     :undo => tab.press("ctrl+z")
-    :other_tab => tab.store(:local, "tray", json.encode(quarters("R")))
+    :other_tab => tab.store(:local, "tray", json.encode(lettered("R")))
     :other_edit => tab.press("delete")
     :other_point => tab.focus("Point 1")
   }

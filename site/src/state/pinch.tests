@@ -2,7 +2,7 @@
 import random
 import test_tabs { BrowserTab, css }
 import ../geometry/point { Point }
-import ../helpers { drawn_at, open_on_phone, quarters, saved_tray, scale }
+import ../helpers { Target, drawn_at, lettered, open_on_phone, saved_tray, scale }
 
 with test_tabs
 
@@ -15,13 +15,13 @@ fn slide(tab: BrowserTab, finger: Int, to: Point) {
 }
 
 fn expect_untouched(tab: BrowserTab) {
-  expect saved_tray(tab) == quarters("PR") and tab.is_disabled("Undo")
+  expect saved_tray(tab) == lettered("PR") and tab.is_disabled("Undo")
   expect tab.texts(css(".figure")) == ["95.0–106.6 mm", "25.0%"] and tab.is_visible("Vessels 1")
   expect tab.texts(css(".misses p"))[0].starts_with("The best fit")
 }
 
 test "a pinch zooms and moves nothing, though it starts on a point or a handle, or as a drag" {
-  tab = open_on_phone(quarters("PR"))
+  tab = open_on_phone(lettered("PR"))
   pixel_down = Point { y: 380.0 / tab.bounding_box(css("#sheet")).width }
   (grip, before) = (drawn_at(tab, "#point-2") - Point { y: each(0.0, 30.0) }, scale(tab))
   upper = grip - pixel_down * each(0.0, 20.0)
@@ -40,15 +40,13 @@ test "a pinch zooms and moves nothing, though it starts on a point or a handle, 
 }
 
 test "one finger alone drags a point" {
-  tab = open_on_phone(quarters("PR"))
+  tab = open_on_phone(lettered("PR"))
   from = drawn_at(tab, "#point-2")
   put_down(tab, 1, from)
   slide(tab, 1, from - Point { y: 5.0 * scale(tab) })
   tab.finger_up()
   expect saved_tray(tab).fragments[0].points()[1].distance_to(Point { y: 55.2 }) < 0.3
 }
-
-type Target = paper | point | handle
 
 // A pinch may have carried a target out of sight, and no finger can leave the screen.
 fn on_sheet(at: Point) -> Point {
@@ -74,7 +72,7 @@ test "once two fingers are down, nothing that any finger does changes the tray u
   set_time_limit(120s)
   (first, second, has_dragged) = (each(Target.all), each(Target.all), each(0, 1))
   var chance = random.new(Int(first) * 6 + Int(second) * 2 + has_dragged), down = Map<Int, Point>()
-  tab = open_on_phone(quarters("PR"))
+  tab = open_on_phone(lettered("PR"))
   land(tab, 1, first, edit down)
   if has_dragged == 1 { wander(tab, 1, edit down, edit chance) }
   land(tab, 2, second, edit down)

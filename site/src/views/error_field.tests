@@ -1,5 +1,5 @@
 import test_tabs { BrowserTab, css }
-import ../helpers { open_on, quarters, saved_tray, spots }
+import ../helpers { lettered, open_on, saved_tray, spots }
 import ../rules/measuring { Tolerance, in_mm }
 
 with test_tabs
@@ -8,7 +8,7 @@ const field = "Measuring error in mm"
 const slider = "Measuring error"
 
 fn open_at(error: Tolerance) -> BrowserTab {
-  var tray = quarters("P").with_error(error)
+  var tray = lettered("P").with_error(error)
   _ = tray.add("C", "Haji", spots: spots([(-75.0, 0.0), (0.0, 75.0), (75.0, 0.0)]))
   tab = open_on(tray)
   tab.resize(1440, 800)

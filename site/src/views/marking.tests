@@ -2,6 +2,7 @@ import json
 import test_tabs { BrowserTab, css }
 import ../helpers {
   add_alike, four_marked, lettered, marked, open_on, open_tray, quarter, saved_tray, show_vessels,
+  shown_eve,
 }
 import ../rules/tray { Tray }
 
@@ -31,8 +32,6 @@ fn listed(tab: BrowserTab) -> List<Text> { tab.texts(css(".mark-row")) }
 
 fn count(tab: BrowserTab) -> Text { tab.texts(css("[role=tab] .badge"))[0] }
 
-fn eve(tab: BrowserTab) -> Text { tab.texts(css(".summary dd"))[2] }
-
 fn vessels(tab: BrowserTab) -> List<Text> {
   List
     .filled_by(tab.count(css(".vessel")), at => {
@@ -43,11 +42,11 @@ fn vessels(tab: BrowserTab) -> List<Text> {
 
 test "each mark regroups the fragments, is one step to undo, and leaves the EVE alone" {
   tab = open_vessels(lettered("ABCD"))
-  expect count(tab) == "1" and eve(tab) == "1.00"
+  expect count(tab) == "1" and shown_eve(tab) == "1.00"
   for pair in ["AC", "CD", "BD"] { mark(tab, :different, pair) }
-  expect count(tab) == "2" and vessels(tab) == ["AD", "BC"] and eve(tab) == "1.00"
+  expect count(tab) == "2" and vessels(tab) == ["AD", "BC"] and shown_eve(tab) == "1.00"
   mark(tab, :same, "AB")
-  expect count(tab) == "3" and vessels(tab) == ["AB", "C", "D"] and eve(tab) == "1.00"
+  expect count(tab) == "3" and vessels(tab) == ["AB", "C", "D"] and shown_eve(tab) == "1.00"
   expect listed(tab) == [
     "1. Different vessels: A, C",
     "2. Different vessels: C, D",
@@ -108,10 +107,10 @@ test "a whole ware is marked at once, and a long mark can be read in full" {
   var tray = Tray()
   add_alike(edit tray, 30, quarter())
   tab = open_vessels(tray)
-  expect count(tab) == "8" and eve(tab) == "7.47"
+  expect count(tab) == "8" and shown_eve(tab) == "7.47"
   tab.click("All Haji")
   tab.click("Different vessels")
-  expect count(tab) == "30" and eve(tab) == "7.47"
+  expect count(tab) == "30" and shown_eve(tab) == "7.47"
   expect listed(tab) == ["1. Different vessels: F1, F2, F3, F4, F5, F6, F7, F8 and 22 more"]
   tab.click("and 22 more")
   expect listed(tab)[0].ends_with("F29, F30 Show fewer")

@@ -2,7 +2,7 @@ import csv
 import random
 import test_tabs { BrowserTab, css, role, wait }
 import ../helpers {
-  bowl, four_marked, lettered, marked, open_mixed_tray, open_on, open_tray, quarters,
+  bowl, four_marked, lettered, marked, open_mixed_tray, open_on, open_tray, points_of,
 }
 import ../rules/fragment { Name }
 
@@ -88,7 +88,7 @@ fn expect_no_broken_mark(tab: BrowserTab) {
 }
 
 test "a line of marks breaks only after a semicolon, on a wide screen and on a phone" {
-  tab = open_on(marked(quarters("PRW"), [(:same, "PW"), (:different, "PR")]))
+  tab = open_on(marked(lettered("PRW"), [(:same, "PW"), (:different, "PR")]))
   tab.resize(each(1280, 1100, 375, 320), 800)
   expect_marks(tab, ["same 1 (set aside); different 2", "different 2", "same 1 (set aside)"])
   expect tab.texts(css("tbody tr:first-child .marks > span"))
@@ -97,7 +97,7 @@ test "a line of marks breaks only after a semicolon, on a wide screen and on a p
 }
 
 test "marks that are too many for one line still wrap" {
-  tab = open_on(marked(quarters("PRW"), [(:different, "PR"); 12]))
+  tab = open_on(marked(lettered("PRW"), [(:different, "PR"); 12]))
   tab.resize(each(1280, 375), 800)
   tab.click("Register")
   boxes = tab.bounding_boxes(css("tbody tr:first-child .marks > span"))
@@ -106,8 +106,7 @@ test "marks that are too many for one line still wrap" {
 }
 
 fn open_filter(wares: [(Name, Name)]) -> BrowserTab {
-  points = quarters("P").fragments[0].spots
-  tab = open_tray(wares.map(((label, ware)) => (label, ware, points)))
+  tab = open_tray(wares.map(((label, ware)) => (label, ware, points_of('P'))))
   tab.click("Register")
   tab.click("Filter by Ware")
   tab

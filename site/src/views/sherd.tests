@@ -1,7 +1,7 @@
 // Which stretch of its rim a fragment is, wherever the page shows that.
 import test_tabs { BrowserTab, css }
 import ../geometry/point { Point }
-import ../helpers { horseshoe, horseshoe_tray, numbers, open_on, spots }
+import ../helpers { horseshoe, horseshoe_tray, numbers, open_on, show_vessels, shown_eve, spots }
 import ../rules/fragment { Fragment, Handles, Spot }
 import ../rules/tray { Tray }
 
@@ -11,8 +11,8 @@ with test_tabs
 fn results(tab: BrowserTab) -> Text {
   tab.click("Register")
   rows = tab.texts(css("tbody td:is(:nth-child(7), :nth-child(8))")).join(" ")
-  tab.click(css("[role=tab]", showing: "Vessels"))
-  totals = "{tab.texts(css(".summary h2"))[0]}, EVE {tab.texts(css(".summary dd"))[2]}"
+  show_vessels(tab)
+  totals = "{tab.texts(css(".summary h2"))[0]}, EVE {shown_eve(tab)}"
   tab.click("Measure")
   "{rows}. {totals}"
 }

@@ -1,18 +1,13 @@
-import codec
 import test_tabs { BrowserTab, css, wait }
-import ../helpers { one_pixel, open_tray, saved_tray }
+import ../helpers { choose_scan, one_pixel_png, open_tray, saved_tray }
 
 with test_tabs
 
-fn choose_picture(bytes: [u8]) -> BrowserTab {
-  tab = open_tray([("A1", "Haji", [])])
-  tab.add_file("scan.png", "image/png", bytes)
-  tab.type(css("input[accept^=image]"), "scan.png")
-  tab
-}
+fn open_blank_fragment() -> BrowserTab { open_tray([("A1", "Haji", [])]) }
 
 test "a click on a scan plots the point that's there, by the width that was given" {
-  tab = choose_picture(codec.from_base64(one_pixel) else [])
+  tab = open_blank_fragment()
+  choose_scan(tab, one_pixel_png())
   expect tab.is_disabled("Lay it on the sheet")
   tab.type("Width of the picture", "200")
   tab.click("Lay it on the sheet")
@@ -33,7 +28,8 @@ test "a click on a scan plots the point that's there, by the width that was give
 }
 
 test "canceling lays nothing down" {
-  tab = choose_picture([1, 2, 3])
+  tab = open_blank_fragment()
+  choose_scan(tab, [1, 2, 3])
   tab.type("Width of the picture", "200")
   tab.click("Cancel")
   expect tab.count(css("img")) == 0 and tab.is_visible("Trace a scan")

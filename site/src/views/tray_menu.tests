@@ -3,21 +3,11 @@ import ../rules/example { example_tray }
 import ../rules/marks { Mark }
 import ../rules/tray { Tray }
 import ../helpers {
-  bowl, four_marked, horseshoe, horseshoe_tray, lettered, marked, open_bowl, open_on, open_tray,
-  quarters, saved_tray,
+  bowl, four_marked, horseshoe, horseshoe_tray, lettered, marked, open_bowl, open_file, open_on,
+  open_tray, pick_from_menu, saved_tray,
 }
 
 with test_tabs
-
-fn open_file(tab: BrowserTab, name: Str, contents: [u8]) {
-  tab.add_file(name, "text/plain", contents)
-  tab.type(css("input[type=file][accept*=csv]"), name)
-}
-
-fn pick(tab: BrowserTab, item: Str) {
-  tab.click("Tray")
-  tab.click(item)
-}
 
 const top = "label,ware,x_mm,y_mm\n"
 
@@ -26,8 +16,8 @@ test "a tray that's saved to a file comes back whole, with its arcs and its erro
   tab.press_in("Middle handle", "down")
   tab.type("Measuring error", "1")
   before = saved_tray(tab)
-  pick(tab, "Save to a file")
-  pick(tab, "Open the example")
+  pick_from_menu(tab, "Save to a file")
+  pick_from_menu(tab, "Open the example")
   tab.click("Go ahead")
   expect tab.is_visible("18 fragments")
   open_file(tab, "tray.json", tab.downloads()[0].body)
@@ -166,7 +156,7 @@ const both_would_go = "This replaces the whole tray, so your 2 fragments would g
 
 test "opening the example asks first, and Escape leaves the tray, even after a reload" {
   tab = open_on(horseshoe_tray())
-  pick(tab, "Open the example")
+  pick_from_menu(tab, "Open the example")
   expect saved_tray(tab) == horseshoe_tray() and question(tab) == both_would_go
   tab.press("escape")
   expect question(tab) == "" and tab.is_disabled("Undo")
@@ -176,7 +166,7 @@ test "opening the example asks first, and Escape leaves the tray, even after a r
 
 test "saving leaves the question open, and going ahead is one step to undo" {
   tab = open_on(horseshoe_tray())
-  pick(tab, "Open the example")
+  pick_from_menu(tab, "Open the example")
   expect question(tab) == both_would_go
   tab.click("Save this tray to a file")
   expect json.decode<Tray>(tab.downloads()[0].text()) == horseshoe_tray()
@@ -246,7 +236,7 @@ test "no file and nothing in the menu changes her fragments unasked, and canceli
   tab.press("escape")
   expect ways.size >= 8
   for at, way in ways {
-    if files.has(way) { open_file(tab, "file {at}", way) } else { pick(tab, way) }
+    if files.has(way) { open_file(tab, "file {at}", way) } else { pick_from_menu(tab, way) }
     expect saved_tray(tab) == present
     if question(tab) == "" { continue }
     if at % 2 == 0 { tab.press("escape") } else { tab.click("Cancel") }
@@ -263,11 +253,11 @@ test "only her own fragments are counted in a question, and the example's go una
   tab = open_tab("/")
   open_file(tab, "mine.csv", top + "SK12-01,Haji,1,2\n")
   expect question(tab) == "" and saved_tray(tab).fragments[0].spots.size == 1
-  pick(tab, "Start an empty tray")
+  pick_from_menu(tab, "Start an empty tray")
   expect question(tab) == "This replaces the whole tray, so your 1 fragment would go."
   tab.click("Go ahead")
   expect tab.is_visible("The tray is empty")
-  pick(tab, "Open the example")
+  pick_from_menu(tab, "Open the example")
   expect question(tab) == "" and tab.is_visible("18 fragments")
 }
 
@@ -282,7 +272,7 @@ test "a question names five of the fragments that a CSV would change, and none t
 test "the keys go to Cancel first, can't undo behind the question, and come back to the menu" {
   tab = open_bowl()
   tab.click("New fragment")
-  pick(tab, "Start an empty tray")
+  pick_from_menu(tab, "Start an empty tray")
   expect tab.is_focused("Cancel")
   tab.press("ctrl+z")
   expect saved_tray(tab).fragments.size == 2
@@ -292,7 +282,7 @@ test "the keys go to Cancel first, can't undo behind the question, and come back
 
 test "what another tab adds is asked about, even if it comes while the question is open" {
   tab = open_bowl()
-  pick(tab, "Open the example")
+  pick_from_menu(tab, "Open the example")
   tab.store(:local, "tray", json.encode(horseshoe_tray()), is_heard: each(true, false))
   tab.click("Go ahead")
   expect saved_tray(tab) == horseshoe_tray() and question(tab) == both_would_go
@@ -340,7 +330,7 @@ test "a saved tray with a mark that she couldn't have made isn't opened, and her
 
 test "the question says how many marks would go, and one Undo brings them back" {
   tab = open_on(four_marked())
-  pick(tab, each("Start an empty tray", "Open the example"))
+  pick_from_menu(tab, each("Start an empty tray", "Open the example"))
   expect question(tab) == "This replaces the whole tray, so your 4 fragments and 4 marks would go."
   tab.click("Go ahead")
   expect saved_tray(tab).marks == []
@@ -350,7 +340,7 @@ test "the question says how many marks would go, and one Undo brings them back" 
 
 test "a mark that another tab makes while the question is open is asked about" {
   tab = open_on(lettered("AB"))
-  pick(tab, "Start an empty tray")
+  pick_from_menu(tab, "Start an empty tray")
   with_mark = marked(lettered("AB"), [(:same, "AB")])
   tab.store(:local, "tray", json.encode(with_mark), is_heard: each(true, false))
   tab.click("Go ahead")
@@ -373,7 +363,7 @@ test "marks follow a new label, through a reload, a saved file and a CSV" {
   match each("at once", "reload", "file", "csv") {
     "reload" => tab.reload()
     "file" => {
-      pick(tab, "Start an empty tray")
+      pick_from_menu(tab, "Start an empty tray")
       tab.click("Save this tray to a file")
       tab.click("Go ahead")
       open_file(tab, "tray.json", tab.downloads()[0].body)
@@ -397,14 +387,14 @@ test "marks follow a new label, through a reload, a saved file and a CSV" {
 }
 
 test "a file of just \{} isn't a saved tray, and an empty tray that was saved still opens" {
-  tab = open_on(quarters("P"))
+  tab = open_on(lettered("P"))
   open_file(tab, "blank.json", `{}`)
-  expect question(tab) == "" and saved_tray(tab) == quarters("P") and tab.is_disabled("Undo")
+  expect question(tab) == "" and saved_tray(tab) == lettered("P") and tab.is_disabled("Undo")
   expect tab.is_visible("blank.json wasn't opened. It isn't a saved tray.")
 
-  pick(tab, "Start an empty tray")
+  pick_from_menu(tab, "Start an empty tray")
   tab.click("Go ahead")
-  pick(tab, "Save to a file")
+  pick_from_menu(tab, "Save to a file")
   tab.click("Undo")
   open_file(tab, "tray.json", tab.downloads()[0].body)
   expect question(tab) == "This replaces the whole tray, so your 1 fragment would go."
@@ -414,7 +404,7 @@ test "a file of just \{} isn't a saved tray, and an empty tray that was saved st
 
 test "a file is taken for a saved tray only if it lists the fragments, whatever else it has" {
   set_time_limit(120s)
-  tab = open_on(quarters("P"))
+  tab = open_on(lettered("P"))
   members = [`"fragments":[]`, `"error":0.5`, `"marks":[]`, `"next_id":1`]
   for choice in 0..16 {
     chosen = [0, 1, 2, 3].filter(at => (choice >> at) % 2 == 1).map(at => members[at])
@@ -427,5 +417,5 @@ test "a file is taken for a saved tray only if it lists the fragments, whatever 
     }
   }
 
-  expect saved_tray(tab) == quarters("P") and tab.is_disabled("Undo")
+  expect saved_tray(tab) == lettered("P") and tab.is_disabled("Undo")
 }

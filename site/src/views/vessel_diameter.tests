@@ -1,6 +1,6 @@
 // A vessel's diameter and its share, wherever the page shows them.
 import test_tabs { BrowserTab, css }
-import ../helpers { numbers, open_on, open_tray, quarters, rim, show_vessels, spots }
+import ../helpers { lettered, numbers, open_on, open_tray, rim, show_vessels, shown_eve, spots }
 
 with test_tabs
 
@@ -10,10 +10,8 @@ fn shelf(tab: BrowserTab) -> List<Text> { tab.texts(css(".shelf small")) }
 
 fn chart(tab: BrowserTab) -> List<Text> { tab.texts(css(".vessel p, .vessel li")) }
 
-fn eve(tab: BrowserTab) -> Text { tab.texts(css(".summary dd"))[2] }
-
 test "a vessel is in whole millimeters, and its fragment keeps its own diameter and share" {
-  tab = open_on(quarters("P"))
+  tab = open_on(lettered("P"))
   expect belonging(tab) == "It's the only fragment, making 25.1% of a rim of 100 mm."
   expect tab.texts(css(".recorded")) == ["100.4 mm"]
   expect tab.texts(css(".figure")) == ["95.0–106.6 mm", "25.0%"]
@@ -25,22 +23,22 @@ test "a vessel is in whole millimeters, and its fragment keeps its own diameter 
 }
 
 test "a half goes up" {
-  tab = open_on(quarters("Q"))
+  tab = open_on(lettered("Q"))
   expect tab.texts(css(".recorded")) == ["100.5 mm"]
   show_vessels(tab)
   expect shelf(tab) == ["101 mm · 24.8%"]
 }
 
 test "the shares in the band chart are at the whole diameter, and its range stays in tenths" {
-  tab = open_on(quarters("PR"))
+  tab = open_on(lettered("PR"))
   expect belonging(tab) == "It's grouped with R, making 49.9% of a rim of 102 mm."
   show_vessels(tab)
-  expect shelf(tab) == ["102 mm · 49.9%"] and eve(tab) == "0.50"
+  expect shelf(tab) == ["102 mm · 49.9%"] and shown_eve(tab) == "0.50"
   expect chart(tab) == ["Vessel 1 97.8–106.6 mm 49.9% of its rim", "P 24.6%", "R 25.3%"]
 }
 
 test "vessels that a mark parts have their own diameters, until it's undone" {
-  tab = open_on(quarters("PR"))
+  tab = open_on(lettered("PR"))
   show_vessels(tab)
   tab.click("All Haji")
   tab.click("Different vessels")
@@ -51,9 +49,9 @@ test "vessels that a mark parts have their own diameters, until it's undone" {
 
 // The file is from the last version that gave vessels in tenths.
 test "the count, the EVE and the downloaded Register are as they were" {
-  tab = open_on(quarters("PRWU"))
+  tab = open_on(lettered("PRWU"))
   tab.click("Vessels 2")
-  expect shelf(tab) == ["102 mm · 49.9%", "121 mm · 24.9%"] and eve(tab) == "0.75"
+  expect shelf(tab) == ["102 mm · 49.9%", "121 mm · 24.9%"] and shown_eve(tab) == "0.75"
   tab.click("Register")
   tab.click("Download as CSV")
   expect tab.downloads()[0].body.utf8()
@@ -67,7 +65,7 @@ test "the count, the EVE and the downloaded Register are as they were" {
 
 // A ring's radius is 48, and P's outline starts at a break, half of its 78.9 mm from the top.
 test "a vessel's pictures are at its whole diameter, and a fragment's is at its recorded one" {
-  tab = open_on(quarters("PW"))
+  tab = open_on(lettered("PW"))
   (picture, diameter) =
     each((".survival", 100.4), (".belonging", 100.0), (".shelf li:first-child", 100.0))
   if picture.starts_with(".shelf") { show_vessels(tab) }
@@ -76,7 +74,7 @@ test "a vessel's pictures are at its whole diameter, and a fragment's is at its 
 }
 
 test "the vessels are drawn to scale at their whole diameters" {
-  tab = open_on(quarters("PW"))
+  tab = open_on(lettered("PW"))
   show_vessels(tab)
   style = tab.attribute(css(".shelf li:first-child svg"), "style") else ""
   rems =

@@ -1,5 +1,7 @@
 import test_tabs { BrowserTab, css, open_tab }
-import ../helpers { bowl, lettered, marked, open_mixed_tray, open_on, open_tray, rim, spots }
+import ../helpers {
+  bowl, lettered, marked, open_mixed_tray, open_on, open_tray, rim, shown_eve, spots,
+}
 import ../rules/fragment { Spot }
 import ../rules/lengths { Percent }
 
@@ -74,8 +76,6 @@ test "an empty tray has nothing to count" {
   expect tab.is_visible("No vessels to count yet")
   expect tab.texts(css(".summary dd")) == ["0", "0", "0.00"] and eve_sentences(tab) == []
 }
-
-fn shown_eve(tab: BrowserTab) -> Text { tab.texts(css(".summary dd"))[2] }
 
 fn eve_sentences(tab: BrowserTab) -> List<Text> { tab.texts(css(".summary .above-count")) }
 
