@@ -37,6 +37,15 @@ pub fn open_file(tab: BrowserTab, name: Str, contents: [u8]) {
   tab.type(css("input[type=file][accept*=csv]"), name)
 }
 
+pub const csv_headings = "label,ware,x_mm,y_mm\n"
+
+// A saved tray that has one label twice.
+pub const clashing_tray =
+  `{"fragments":[{"id":1,"label":"A","ware":"Sue"},{"id":2,"label":"a","ware":"Sue"}],"next_id":3}`
+
+// What she's told is at stake in opening something. It's empty if nothing is being asked.
+pub fn question(tab: BrowserTab) -> Text { tab.texts(css("dialog .stake")).join("") }
+
 pub fn pick_from_menu(tab: BrowserTab, item: Str) {
   tab.click("Tray")
   tab.click(item)
