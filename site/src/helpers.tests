@@ -140,6 +140,13 @@ pub fn open_mixed_tray() -> BrowserTab {
   ])
 }
 
+// Five like fragments of three wares, one of which is spelled in three ways.
+pub fn open_spelled_tray() -> BrowserTab {
+  wares: List<(Name, Name)> =
+    [("A", "Sue"), ("B", "Ｈａｊｉ"), ("C", "Haji"), ("D", "Bizen"), ("E", "haji")]
+  open_tray(wares.map(((label, ware)) => (label, ware, points_of('P'))))
+}
+
 // There are only two wares, so that fragments often fall into one vessel.
 pub data Find { diameter: Diameter, degrees: Degrees, is_sue: Bool }
 

@@ -1,5 +1,7 @@
 import test_tabs { BrowserTab, css, open_tab }
-import ../helpers { bowl, drawn_at, open_bowl, open_tray, saved_tray, scale, spots }
+import ../helpers {
+  bowl, drawn_at, lettered, open_bowl, open_on, open_tray, saved_tray, scale, spots,
+}
 
 with test_tabs
 
@@ -222,4 +224,32 @@ test "whatever interrupts a drag that ends off the sheet, what's shown is saved,
   for at, spot in open.spots { expect tab.value("x of point {at + 1}") == "{spot.x}" }
   click_at(tab, Point { x: 500.0, y: 350.0 })
   expect tab.count(css(".mark")) == open.spots.size + 1
+}
+
+test "the button zooms, 0 puts it back, the wheel alone doesn't zoom, and none of that is a step" {
+  tab = open_on(lettered("P"))
+  before = scale(tab)
+  tab.click("Zoom in")
+  expect (scale(tab) / before).is_near(1.5, 0.001)
+  tab.press_in(css(sheet), "0")
+  expect scale(tab) == before
+  tab.scroll_by(css(sheet), 0.0, -100.0)
+  expect scale(tab) == before
+  expect saved_tray(tab) == lettered("P") and tab.is_disabled("Undo")
+}
+
+test "a right click on the paper plots nothing" {
+  tab = open_on(lettered("P"))
+  point_at(tab, Point { x: 200.0, y: 350.0 })
+  tab.right_click(css(sheet))
+  expect saved_tray(tab) == lettered("P") and tab.is_disabled("Undo")
+}
+
+test "a click past the sheet's end says so, and plots nothing" {
+  tab = open_tray([("A1", "Haji", spots([(940.0, 0.0), (970.0, 10.0), (1000.0, 0.0)]))])
+  expect tab.texts(css(".figure")) == ["91.9–110.0 mm", "20.5%"]
+  units_per_pixel = 720.0 / tab.bounding_box(css(sheet)).width
+  click_at(tab, drawn_at(tab, "#point-3") + Point { x: 60.0, y: 60.0 } * units_per_pixel)
+  expect tab.is_visible("The sheet ends 1000 mm from its center.")
+  expect saved_tray(tab).fragments[0].spots.size == 3 and tab.is_disabled("Undo")
 }

@@ -1,8 +1,8 @@
-// An arrow key that's held, and repeats.
+// A key that's held, and repeats.
 import json
 import random
 import test_tabs { BrowserTab }
-import ../helpers { lettered, open_on, saved_tray }
+import ../helpers { lettered, open_on, saved_tray, spots }
 import ../rules/fragment { Spot }
 import ../rules/tray { Tray }
 
@@ -88,4 +88,31 @@ test "a key that's still held after something else has happened begins a new ste
   expect saved_tray(tab) != before
   tab.click("Undo")
   expect saved_tray(tab) == before
+}
+
+test "Delete leaves a handle, and a held Backspace removes one point, as one step" {
+  tab = open_on(lettered("P"))
+  tab.press_in("Middle handle", "delete")
+  expect saved_tray(tab) == lettered("P") and tab.is_disabled("Undo")
+  hold(tab, "Point 2", "backspace", 5)
+  ends = spots([(-35.5, 35.5), (35.5, 35.5)])
+  expect saved_tray(tab).fragments[0].spots == ends
+  tab.press("ctrl+z")
+  expect saved_tray(tab) == lettered("P") and tab.is_disabled("Undo")
+  tab.press("ctrl+shift+z")
+  expect saved_tray(tab).fragments[0].spots == ends
+}
+
+test "Shift lengthens a held key's moves without beginning a new step" {
+  tab = open_on(lettered("P"))
+  tab.focus("Point 2")
+  tab.key_down("up")
+  tab.key_down("shift")
+  tab.key_repeat("up")
+  tab.key_up("shift")
+  tab.key_repeat("up")
+  tab.key_up("up")
+  expect middle_of_p(tab) == Spot { x: 0.0, y: 51.4 }
+  tab.click("Undo")
+  expect saved_tray(tab) == lettered("P") and tab.is_disabled("Undo")
 }

@@ -1,6 +1,8 @@
 // The made-up tray that a first visit opens on.
 import test_tabs { BrowserTab, css, open_tab }
-import ../helpers { bowl, csv_headings, open_file, question, saved_tray }
+import ../helpers {
+  bowl, csv_headings, lettered, open_file, open_on, pick_from_menu, question, saved_tray,
+}
 
 with test_tabs
 
@@ -54,4 +56,13 @@ test "however the example is edited, the page says that it's there, and removes 
   tab.click("Remove the example")
   expect saved_tray(tab).fragments.size == own and not tab.has_text(css("body"), "made-up")
   expect saved_tray(tab).fragments.all(fragment => fragment.spots.size <= 1)
+}
+
+test "an empty tray keeps her measuring error, and the example brings its own" {
+  tab = open_on(lettered("P").with_error(1.25))
+  pick_from_menu(tab, "Start an empty tray")
+  tab.click("Go ahead")
+  expect tab.is_visible("The tray is empty") and tab.value("Measuring error in mm") == "1.25"
+  pick_from_menu(tab, "Open the example")
+  expect tab.is_visible("18 fragments") and tab.value("Measuring error in mm") == "0.50"
 }

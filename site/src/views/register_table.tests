@@ -2,7 +2,8 @@ import csv
 import random
 import test_tabs { BrowserTab, css, role, wait }
 import ../helpers {
-  bowl, four_marked, lettered, marked, open_mixed_tray, open_on, open_tray, points_of,
+  bowl, four_marked, lettered, marked, open_mixed_tray, open_on, open_spelled_tray, open_tray,
+  points_of, spots,
 }
 import ../rules/fragment { Name }
 
@@ -22,6 +23,19 @@ test "the register has each fragment's figures, and opens it" {
   expect rows[2] == "A3 Sue, gray Measured 91.9 110.0 100.0 64.4 20.5 2"
   tab.click("A3")
   expect tab.value("Label") == "A3"
+}
+
+test "the register says why a fragment is undetermined" {
+  tab = open_tray([
+    ("A", "Haji", spots([(0.0, 0.0), (1.0, 1.0), (2.0, 0.0)])),
+    ("B", "Haji", spots([(3.9, 2.2), (13.4, 2.6), (9.8, 3.2), (4.7, 0.3)])),
+    ("C", "Haji", spots([(50.0, 0.0), (0.0, 70.0), (-50.0, 0.0), (0.0, -70.0)])),
+  ])
+
+  tab.type("Measuring error", "1")
+  tab.click("Register")
+  expect column(tab, 3)
+    == ["Undetermined: too short", "Undetermined: too bunched", "Undetermined: no circle fits"]
 }
 
 // H3 is entered fourth, but its vessel is the first.
@@ -168,4 +182,11 @@ test "each ware is offered as it's first spelled, and its choice and a search fi
     wait(1s)
     expect column(tab, 1).has(label)
   }
+}
+
+test "one ware's spellings sort alike" {
+  tab = open_spelled_tray()
+  tab.click("Register")
+  tab.click(css("th button", showing: "Ware"))
+  expect column(tab, 1) == ["D", "B", "C", "E", "A"]
 }

@@ -1,5 +1,5 @@
-import test_tabs { BrowserTab, css, wait }
-import ../helpers { choose_scan, one_pixel_png, open_tray, saved_tray }
+import test_tabs { BrowserTab, becomes_true, css, wait }
+import ../helpers { choose_scan, lettered, one_pixel_png, open_on, open_tray, saved_tray }
 
 with test_tabs
 
@@ -32,5 +32,15 @@ test "canceling lays nothing down" {
   choose_scan(tab, [1, 2, 3])
   tab.type("Width of the picture", "200")
   tab.click("Cancel")
+  expect tab.count(css("img")) == 0 and tab.is_visible("Trace a scan")
+}
+
+test "a scan that isn't a picture is put away, and another can be chosen" {
+  tab = open_on(lettered("P"))
+  choose_scan(tab, "This isn't a picture.")
+  tab.type("Width of the picture", "200")
+  tab.click("Lay it on the sheet")
+  expect becomes_true(5s, () => tab.count(css(".toast")) > 0)
+  expect tab.is_visible("That picture couldn't be shown. Try a PNG or a JPEG.")
   expect tab.count(css("img")) == 0 and tab.is_visible("Trace a scan")
 }

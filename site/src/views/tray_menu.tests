@@ -1,8 +1,9 @@
 // The files that the page saves and opens.
+import csv
 import test_tabs { BrowserTab, css, open_blank_tab }
 import ../helpers {
   bowl, clashing_tray, csv_headings, four_marked, horseshoe_tray, lettered, marked, open_bowl,
-  open_file, open_on, pick_from_menu, question, saved_tray,
+  open_file, open_on, open_tray, pick_from_menu, points_of, question, saved_tray,
 }
 import ../rules/tray { Tray }
 
@@ -176,4 +177,37 @@ test "a file is taken for a saved tray only if it lists the fragments, whatever 
   }
 
   expect saved_tray(tab) == lettered("P") and tab.is_disabled("Undo")
+}
+
+test "a file of 8,000,000 bytes is read, and one that's a byte longer is refused" {
+  set_time_limit(120s)
+  tab = open_on(lettered("P"))
+  largest = json.encode(lettered("R")).pad_end(8_000_000)
+  open_file(tab, "tray.json", largest)
+  expect question(tab) == "This replaces the whole tray, so your 1 fragment would go."
+  tab.click("Cancel")
+  open_file(tab, "big.json", largest + " ")
+  expect tab.is_visible("big.json wasn't opened. It's too large to be a tray.")
+  expect question(tab) == "" and saved_tray(tab) == lettered("P")
+}
+
+test "a file that isn't text is refused" {
+  tab = open_on(lettered("P"))
+  open_file(tab, "odd.csv", [0xff, 0xff, 0xff])
+  expect tab.is_visible("odd.csv wasn't opened. It isn't a text file.")
+  expect saved_tray(tab) == lettered("P")
+}
+
+test "the points download for Excel, with a blank row for a fragment that has none" {
+  tab = open_tray([("P", "Haji", points_of('P')), ("B", "須恵器", [])])
+  pick_from_menu(tab, "Download the points as CSV")
+  file = tab.downloads()[0]
+  expect file.name == "points.csv" and file.body.starts_with("\u{feff}")
+  expect csv.rows(file.text(), ',').map(row => row.join(",")) == [
+    "label,ware,x_mm,y_mm",
+    "P,Haji,-35.50,35.50",
+    "P,Haji,0.00,50.20",
+    "P,Haji,35.50,35.50",
+    "B,須恵器,,",
+  ]
 }
