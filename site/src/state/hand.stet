@@ -114,11 +114,15 @@ fn plot(point: Point) {
   desk.change_current(fragment => if not fragment.spots.has(spot) { fragment.add_points([spot]) })
 }
 
-// The wheel by itself is left to scroll the page.
 pub fn turn_wheel(event: PointerEvent) {
-  if not (event.ctrl or event.meta) { return }
+  motion = zoom_of_wheel(event) else return
   event.prevent_default()
-  lens.follow(in_drawing(gestures.wheel(event), event))
+  lens.follow(in_drawing(motion, event))
+}
+
+// The wheel by itself is left to scroll the page.
+fn zoom_of_wheel(event: PointerEvent) -> Motion? {
+  if event.ctrl or event.meta { gestures.wheel(event) } else { none }
 }
 
 pub fn press_key(event: KeyEvent) {

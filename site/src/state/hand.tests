@@ -238,6 +238,13 @@ test "the button zooms, 0 puts it back, the wheel alone doesn't zoom, and none o
   expect saved_tray(tab) == lettered("P") and tab.is_disabled("Undo")
 }
 
+// A test's tab can't hold a key while it turns the wheel, so this stops short of the page.
+test "with Ctrl or Command, turning the wheel up zooms in, and turning it down zooms out" {
+  held = each(PointerEvent { ctrl: true }, PointerEvent { meta: true })
+  expect zoom_of_wheel(PointerEvent { ..held, dy: -100.0 }) is some(up) and up.scale > 1.0
+  expect zoom_of_wheel(PointerEvent { ..held, dy: 100.0 }) is some(down) and down.scale < 1.0
+}
+
 test "a right click on the paper plots nothing" {
   tab = open_on(lettered("P"))
   point_at(tab, Point { x: 200.0, y: 350.0 })
