@@ -1,5 +1,5 @@
 import test_tabs { BrowserTab, css }
-import ../helpers { lettered, open_on, saved_tray, spots }
+import ../helpers { drawn_at, lettered, open_on, points_of, saved_tray, spots }
 import ../rules/measuring { Tolerance, in_mm }
 
 with test_tabs
@@ -110,4 +110,23 @@ test "however a drag of the thumb ends, what's shown is what's saved, in one ste
 
   tab.reload()
   expect (shown(tab), tab.value(slider)) == before
+}
+
+test "if a point and the thumb are dragged at once, the first to be let go is kept" {
+  tab = open_at(0.5)
+  ((from, y), (to, _)) = (thumb(tab, 0.5), thumb(tab, 1.5))
+  point = drawn_at(tab, "#point-2")
+  tab.finger_down(css("#sheet"), point.x, point.y)
+  tab.finger_move(css("#sheet"), point.x, point.y - 30.0)
+  tab.point_at(slider, from, y)
+  tab.pointer_down()
+  tab.point_at(slider, to, y)
+  expect tab.value(field) == "1.50" and tab.value("y of point 2") != "50.20"
+
+  is_point_first = each(true, false)
+  if is_point_first { tab.finger_up() } else { tab.pointer_up() }
+  saved = saved_tray(tab)
+  expect saved.error == if is_point_first { 0.5 } else { 1.5 }
+  expect (saved.fragments[0].spots != points_of('P')) == is_point_first
+  expect tab.value("y of point 2") == "{saved.fragments[0].spots[1].y}"
 }
