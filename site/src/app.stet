@@ -7,6 +7,7 @@ import ./state/desk
 import ./state/hand
 import ./state/opener
 import ./state/screen { Screen }
+import ./state/steps
 import ./views/error_field { ErrorField }
 import ./views/register_table { RegisterTable }
 import ./views/tray_menu { OpeningQuestion, TrayMenu }
@@ -36,7 +37,6 @@ view Page() {
   <div
     class="app"
     on.keydown={if @listener.press(event, commands) is some(command) { run(command) }}
-    on.focusout={desk.end_key_step()}
   >
     <Masthead/>
     if desk.is_unreadable { <UnreadableWarning/> }
@@ -100,7 +100,7 @@ view Masthead() {
         class="ghost icon"
         aria-label="Undo"
         data-tip="Undo"
-        disabled={not desk.can_undo}
+        disabled={not steps.can_undo}
         on.click={run(:undo)}
       >
         <Icon name={icons.undo_2}/>
@@ -109,7 +109,7 @@ view Masthead() {
         class="ghost icon"
         aria-label="Redo"
         data-tip="Redo"
-        disabled={not desk.can_redo}
+        disabled={not steps.can_redo}
         on.click={run(:redo)}
       >
         <Icon name={icons.redo_2}/>

@@ -1,6 +1,5 @@
 // The tray, which is saved in the browser, and the fragment that's being worked on.
 import storage
-import extra/undo { History }
 import widgets/toasts
 import ../rules/census { Census }
 import ../rules/entry { Entry }
@@ -8,6 +7,7 @@ import ../rules/example { example_tray, is_made_up }
 import ../rules/fragment { Fragment, Name }
 import ../rules/measuring { Tolerance }
 import ../rules/tray { Refusal, Tray }
+import ./steps { Step }
 
 pub live first_tray = example_tray()
 
@@ -15,14 +15,7 @@ const storage_key = "tray"
 
 live store = storage.slot(storage_key, @first_tray, on.outside_change: forget_steps())
 
-// Undo goes back to the fragment that was open too, so that what it did can be seen.
-data Step { tray: Tray, chosen_id: Int? }
-
-var history = History<Step>.new(max_steps: 100)
 var chosen_id: Int? = none
-
-// Whether the last step to undo is that of a key which may still be held.
-var is_key_step_open = false
 
 // The open fragment as it is partway through a drag. It's only saved once that's over.
 pub var draft: Fragment? = none
@@ -32,8 +25,6 @@ var trial_error: Tolerance? = none
 
 pub live tray = @store.value.with_error(@trial_error else @store.value.error)
 pub live census = Census.of(@tray)
-pub live can_undo = @history.can_undo()
-pub live can_redo = @history.can_redo()
 pub live is_unreadable = @store.is_unreadable
 
 // The example's fragments are counted like any others, so the page has to say when they're here.
@@ -58,8 +49,11 @@ pub fn choose(id: Int) {
 }
 
 // Makes one step that can be undone. If the tray refuses it, this says why and returns false.
-// Changes that are made `by_key` share one step, until `end_key_step` or any other change.
-pub fn change(make_change: fn(edit Tray) fails Refusal, by_key: Bool = false) -> ignorable Bool {
+// `may_repeat` is for a change that a held key makes over and over, as steps.stet explains.
+pub fn change(
+  make_change: fn(edit Tray) fails Refusal,
+  may_repeat: Bool = false,
+) -> ignorable Bool {
   @store.read_again()
   drop_drafts()
   var next = copy @store.value
@@ -69,26 +63,23 @@ pub fn change(make_change: fn(edit Tray) fails Refusal, by_key: Bool = false) ->
   }
 
   if next != @store.value {
-    if not (by_key and @is_key_step_open) { @history.record(present()) }
-    @is_key_step_open = by_key
+    steps.record(present(), may_repeat)
     @store.set(next)
   }
 
   true
 }
 
-pub fn end_key_step() { @is_key_step_open = false }
-
 pub fn change_current(
   make_change: fn(edit Fragment) fails Refusal,
-  by_key: Bool = false,
+  may_repeat: Bool = false,
 ) -> ignorable Bool {
   id = @saved_entry?.fragment.id else return false
   change(changed => {
     var fragment = copy (changed.find(id) else return)
     make_change(edit fragment)
     changed.update(fragment)
-  }, by_key: by_key)
+  }, may_repeat: may_repeat)
 }
 
 // A typed ware arrives as its field is left, which is after a press on the sheet has begun a drag.
@@ -130,8 +121,8 @@ pub fn try_error(error: Tolerance) { @trial_error = error }
 pub fn keep_trial_error() { set_error(@trial_error else return) }
 pub fn drop_trial_error() { @trial_error = none }
 
-pub fn set_error(error: Tolerance, by_key: Bool = false) {
-  change(changed => changed.error = error, by_key: by_key)
+pub fn set_error(error: Tolerance, may_repeat: Bool = false) {
+  change(changed => changed.error = error, may_repeat: may_repeat)
 }
 
 pub fn begin_draft() { @draft = @saved_entry?.fragment }
@@ -150,22 +141,14 @@ pub fn drop_drafts() {
   @trial_error = none
 }
 
-pub fn step_back() {
-  var step = present()
-  if @history.undo(edit step) { restore(step) }
-}
-
-pub fn step_forward() {
-  var step = present()
-  if @history.redo(edit step) { restore(step) }
-}
+pub fn step_back() { restore(steps.back(present()) else return) }
+pub fn step_forward() { restore(steps.forward(present()) else return) }
 
 fn present() -> Step {
   Step { tray: @store.value, chosen_id: @saved_entry?.fragment.id }
 }
 
 fn restore(step: Step) {
-  end_key_step()
   drop_drafts()
   @chosen_id = step.chosen_id
   @store.set(step.tray)
@@ -173,7 +156,6 @@ fn restore(step: Step) {
 
 // After another tab has saved, an undo or a drag here would erase its work.
 fn forget_steps() {
-  @history.clear()
-  end_key_step()
+  steps.forget_all()
   drop_drafts()
 }

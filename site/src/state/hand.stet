@@ -7,6 +7,7 @@ import ../rules/fragment { Grip, Spot }
 import ./desk
 import ./double_click
 import ./lens
+import ./steps
 
 // `offset` goes from the pointer to what it holds, so that nothing jumps as it's picked up. A point
 // is a measurement, so it stays put until the pointer has clearly left `resting_at`.
@@ -142,7 +143,7 @@ table direction(key: Str) -> Point? {
 pub fn press_key_on(grip: Grip, event: KeyEvent) {
   if event.ctrl or event.meta or event.alt { return }
   if direction(event.key) is some(way) {
-    if not event.repeat { desk.end_key_step() }
+    steps.hear_key(event)
     nudge(grip, way * if event.shift { 1.0 } else { 0.1 })
   } else if event.key is "Delete" | "Backspace" and grip is :point(at) and not event.repeat {
     desk.change_current(fragment => fragment.remove_point(at))
@@ -158,7 +159,7 @@ fn nudge(grip: Grip, step: Point) {
   lens.pin()
   desk.change_current(
     fragment => fragment.move(grip, (fragment.position_of(grip) else return) + step),
-    by_key: true,
+    may_repeat: true,
   )
 }
 

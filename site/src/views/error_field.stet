@@ -1,11 +1,11 @@
 // The measuring error, which applies to the whole tray.
 import ../state/desk
+import ../state/steps
 
 pub view ErrorField() {
   // An error is only tried out while the thumb is held, and each way of letting go settles it. A
   // browser sends no change if the thumb ends where it began, or if a touch is canceled.
   var is_held = false
-  var is_key_down = false
 
   <div class="error-field">
     <label>
@@ -35,13 +35,8 @@ pub view ErrorField() {
         @is_held = false
         desk.drop_trial_error()
       }
-      on.keydown={
-        @is_key_down = true
-        if not event.repeat { desk.end_key_step() }
-      }
-      on.keyup={@is_key_down = false}
-      on.blur={@is_key_down = false}
-      on.change={desk.set_error(value, by_key: @is_key_down)}
+      on.keydown={steps.hear_key(event)}
+      on.change={desk.set_error(value, may_repeat: true)}
     />
   </div>
 }
