@@ -7,6 +7,7 @@ import ../rules/example { example_tray, is_made_up }
 import ../rules/fragment { Fragment, Name }
 import ../rules/measuring { Tolerance }
 import ../rules/tray { Refusal, Tray }
+import ./drags { Control }
 import ./steps { Step }
 
 pub live first_tray = example_tray()
@@ -17,13 +18,7 @@ live store = storage.slot(storage_key, @first_tray, on.outside_change: forget_st
 
 var chosen_id: Int? = none
 
-// The open fragment as it is partway through a drag. It's only saved once that's over.
-pub var draft: Fragment? = none
-
-// The measuring error while its slider is held.
-var trial_error: Tolerance? = none
-
-pub live tray = @store.value.with_error(@trial_error else @store.value.error)
+pub live tray = @store.value.with_error(drags.error else @store.value.error)
 pub live census = Census.of(@tray)
 pub live is_unreadable = @store.is_unreadable
 
@@ -31,11 +26,12 @@ pub live is_unreadable = @store.is_unreadable
 pub live made_up = @store.value.fragments.filter(fragment => is_made_up(fragment, @first_tray))
 pub live is_example = 0 < @made_up.size == @tray.fragments.size
 
-live saved_entry: Entry? = chosen_entry() else @census.entries.first()
+// The open fragment as it's saved, and as it's shown, which differ during a drag.
+pub live saved_entry: Entry? = chosen_entry() else @census.entries.first()
 pub live current: Entry? = drafted_entry() else @saved_entry
 
 fn chosen_entry() -> Entry? { @census.entry(try @chosen_id) }
-fn drafted_entry() -> Entry? { Entry(try @draft, @tray.error) }
+fn drafted_entry() -> Entry? { Entry(try drags.fragment, @tray.error) }
 
 // What the browser has in place of a tray. It's none once any tab has saved over that.
 pub fn unreadable_text() -> Text? {
@@ -44,7 +40,7 @@ pub fn unreadable_text() -> Text? {
 }
 
 pub fn choose(id: Int) {
-  drop_drafts()
+  drags.drop_all()
   @chosen_id = id
 }
 
@@ -55,7 +51,7 @@ pub fn change(
   may_repeat: Bool = false,
 ) -> ignorable Bool {
   @store.read_again()
-  drop_drafts()
+  drags.drop_all()
   var next = copy @store.value
   _ = make_change(edit next) catch refusal {
     toasts.show("{refusal}", kind: :error)
@@ -86,9 +82,9 @@ pub fn change_current(
 // So unlike other changes, this one lets the drag go on.
 pub fn set_ware(ware: Name) {
   @store.read_again()
-  dragged = @draft.take()
+  dragged = drags.drop(:sheet)
   change_current(fragment => fragment.ware = ware)
-  @draft = dragged.map(fragment => Fragment { ..fragment, ware })
+  if dragged is some(:fragment(moved)) { drags.show(:fragment(Fragment { ..moved, ware })) }
 }
 
 // A new fragment is of the same ware as the open one, since a tray is often sorted by ware.
@@ -117,28 +113,14 @@ pub fn remove_made_up() {
   toasts.show("Removed the example. Undo brings it back.")
 }
 
-pub fn try_error(error: Tolerance) { @trial_error = error }
-pub fn keep_trial_error() { set_error(@trial_error else return) }
-pub fn drop_trial_error() { @trial_error = none }
-
 pub fn set_error(error: Tolerance, may_repeat: Bool = false) {
   change(changed => changed.error = error, may_repeat: may_repeat)
 }
 
-pub fn begin_draft() { @draft = @saved_entry?.fragment }
-
-pub fn change_draft(make_change: fn(edit Fragment)) {
-  if edit @draft is some(fragment) { make_change(edit fragment) }
-}
-
-pub fn keep_draft() {
-  drafted = copy (@draft else return)
-  change(changed => changed.update(drafted))
-}
-
-pub fn drop_drafts() {
-  @draft = none
-  @trial_error = none
+// Ends a drag by saving it, as one change. It does nothing if the draft was dropped meanwhile.
+pub fn keep_draft(control: Control) {
+  draft = drags.drop(control) else return
+  change(changed => draft.apply_to(edit changed))
 }
 
 pub fn step_back() { restore(steps.back(present()) else return) }
@@ -149,7 +131,7 @@ fn present() -> Step {
 }
 
 fn restore(step: Step) {
-  drop_drafts()
+  drags.drop_all()
   @chosen_id = step.chosen_id
   @store.set(step.tray)
 }
@@ -157,5 +139,5 @@ fn restore(step: Step) {
 // After another tab has saved, an undo or a drag here would erase its work.
 fn forget_steps() {
   steps.forget_all()
-  drop_drafts()
+  drags.drop_all()
 }

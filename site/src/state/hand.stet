@@ -6,6 +6,7 @@ import ../geometry/point { Point }
 import ../rules/fragment { Grip, Spot }
 import ./desk
 import ./double_click
+import ./drags
 import ./lens
 import ./steps
 
@@ -57,7 +58,7 @@ pub fn count_click(event: PointerEvent) {
 
 fn pick_up(grip: Grip, event: PointerEvent) -> Gesture {
   position = desk.current?.fragment.position_of(grip) else return :idle
-  desk.begin_draft()
+  drags.show(:fragment(desk.saved_entry?.fragment else return :idle))
   resting_at = if grip is :point(_) { pixel_of(event) } else { none }
   :holding(Hold { pointer: event.id, grip, offset: position - point_under(event), resting_at })
 }
@@ -70,8 +71,9 @@ pub fn move(event: PointerEvent) {
     }
 
     held.resting_at = none
-    (grip, to) = (held.grip, point_under(event) + held.offset)
-    desk.change_draft(fragment => fragment.move(grip, to))
+    var moved = copy (drags.fragment else return)
+    moved.move(held.grip, point_under(event) + held.offset)
+    drags.show(:fragment(moved))
   } else if @gesture is :on_paper and motion is some(moved) {
     lens.follow(in_drawing(moved, event))
   }
@@ -81,7 +83,7 @@ pub fn lift(event: PointerEvent) {
   is_tap = @pointers.lift(event)
   if is_holding(event.id) {
     @gesture = :idle
-    desk.keep_draft()
+    desk.keep_draft(:sheet)
   } else if @gesture is :on_paper and is_tap {
     plot(point_under(event))
   }
@@ -104,7 +106,7 @@ fn is_holding(pointer: Int) -> Bool { @gesture is :holding(held) and held.pointe
 // Abandons a drag, and puts back what it had moved.
 pub fn let_go() {
   if @gesture is :holding(_) { @gesture = :idle }
-  desk.drop_drafts()
+  drags.drop_all()
 }
 
 fn plot(point: Point) {

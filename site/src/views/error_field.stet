@@ -1,9 +1,10 @@
 // The measuring error, which applies to the whole tray.
 import ../state/desk
+import ../state/drags
 import ../state/steps
 
 pub view ErrorField() {
-  // An error is only tried out while the thumb is held, and each way of letting go settles it. A
+  // An error is only a draft while the thumb is held, and each way of letting go settles it. A
   // browser sends no change if the thumb ends where it began, or if a touch is canceled.
   var is_held = false
 
@@ -26,14 +27,14 @@ pub view ErrorField() {
       step="0.05"
       value={desk.tray.error}
       on.pointerdown={@is_held = true}
-      on.input={if @is_held { desk.try_error(value) }}
+      on.input={if @is_held { drags.show(:error(value)) }}
       on.pointerup={
         @is_held = false
-        desk.keep_trial_error()
+        desk.keep_draft(:slider)
       }
       on.pointercancel={
         @is_held = false
-        desk.drop_trial_error()
+        drags.drop(:slider)
       }
       on.keydown={steps.hear_key(event)}
       on.change={desk.set_error(value, may_repeat: true)}
