@@ -4,10 +4,12 @@ import widgets/tabs
 import widgets/toasts
 import widgets/tooltips
 import ./state/desk
+import ./state/edits
 import ./state/hand
 import ./state/opener
 import ./state/screen { Screen }
 import ./state/steps
+import ./state/store
 import ./views/error_field { ErrorField }
 import ./views/register_table { RegisterTable }
 import ./views/tray_menu { OpeningQuestion, TrayMenu }
@@ -39,7 +41,7 @@ view Page() {
     on.keydown={if @listener.press(event, commands) is some(command) { run(command) }}
   >
     <Masthead/>
-    if desk.is_unreadable { <UnreadableWarning/> }
+    if store.is_unreadable { <UnreadableWarning/> }
     if not desk.made_up.is_empty() and not desk.is_example { <ExampleWarning/> }
     <main>
       <tabs.Panel id="screens">
@@ -58,7 +60,7 @@ view Page() {
 
 view UnreadableWarning() {
   fn download() {
-    text = desk.unreadable_text() else return
+    text = store.unreadable_text() else return
     Files.download(Files.from_bytes("unreadable-tray.txt", "text/plain", text))
   }
 
@@ -72,7 +74,7 @@ view ExampleWarning() {
   <p class="alert warning" role="status">
     "This tray still has {desk.made_up.size.with_noun("made-up fragment", "made-up fragments")} from "
     "the example. The count and the Register don't set them apart from yours. "
-    <button class="link" on.click={desk.remove_made_up()}>"Remove the example"</button>
+    <button class="link" on.click={edits.remove_made_up()}>"Remove the example"</button>
   </p>
 }
 

@@ -5,6 +5,7 @@ import ../rules/opening { Opening, Stake }
 import ../rules/tray { SavedTray }
 import ./desk
 import ./lens
+import ./store
 
 // It's asked again if another tab has put more at stake than she was shown.
 pub data Question { opening: Opening, at_stake: Stake, is_asked_again: Bool }
@@ -24,7 +25,7 @@ fn attempt(opening: Opening, agreed: Stake) {
   var held_back: Stake? = none, size_before = 0
   is_allowed = desk.change(tray => {
     size_before = tray.fragments.size
-    held_back = opening.carry_out(edit tray, desk.first_tray, agreed)
+    held_back = opening.carry_out(edit tray, store.example, agreed)
   })
 
   if held_back is some(at_stake) {

@@ -1,4 +1,5 @@
 // The measuring error, which applies to the whole tray.
+import ../rules/measuring { Tolerance }
 import ../state/desk
 import ../state/drags
 import ../state/steps
@@ -15,7 +16,7 @@ pub view ErrorField() {
         aria-label="Measuring error in mm"
         inputmode="decimal"
         value={desk.tray.error}
-        on.change={desk.set_error(value)}
+        on.change={set_error(value)}
       />
       "mm"
     </label>
@@ -37,7 +38,11 @@ pub view ErrorField() {
         drags.drop(:slider)
       }
       on.keydown={steps.hear_key(event)}
-      on.change={desk.set_error(value, may_repeat: true)}
+      on.change={set_error(value, may_repeat: true)}
     />
   </div>
+}
+
+fn set_error(error: Tolerance, may_repeat: Bool = false) {
+  desk.change(tray => tray.error = error, may_repeat: may_repeat)
 }

@@ -7,6 +7,7 @@ import widgets/toasts
 import ../drawing/clay { Clay }
 import ../rules/fragment { Fragment, Name, name_key }
 import ../state/desk
+import ../state/edits
 
 pub view Identity(fragment: Fragment) {
   <section class="identity">
@@ -16,7 +17,7 @@ pub view Identity(fragment: Fragment) {
       class="ghost icon"
       aria-label="Delete this fragment"
       data-tip="Delete this fragment"
-      on.click={if event.click_count <= 1 { desk.delete_current() }}
+      on.click={if event.click_count <= 1 { edits.delete_current() }}
     >
       <Icon name={icons.trash_2}/>
     </button>
@@ -28,7 +29,7 @@ view WareField(ware: Str) {
 
   fn keep(text: Str) {
     @typed = none
-    desk.set_ware(tidied(text) else return)
+    edits.set_ware(tidied(text) else return)
   }
 
   <label>

@@ -2,6 +2,7 @@
 import icons { Icon }
 import ../rules/entry { Entry }
 import ../state/desk
+import ../state/edits
 import ../state/opener
 import ./sherd { Thumbnail }
 import ./words { finding_text }
@@ -19,7 +20,7 @@ pub view TrayList() {
   <section class="tray" aria-label="Tray">
     <header>
       <h2>{desk.census.entries.size.with_noun("fragment", "fragments")}</h2>
-      <button class="primary small" aria-label="New fragment" on.click={desk.add_fragment()}>
+      <button class="primary small" aria-label="New fragment" on.click={edits.add_fragment()}>
         <Icon name={icons.plus}/>"New"
       </button>
     </header>

@@ -1,5 +1,6 @@
 // The screen on which fragments are measured.
 import ../state/desk
+import ../state/edits
 import ./bench { Bench }
 import ./identity { Identity }
 import ./points { Points }
@@ -20,7 +21,7 @@ pub view Workshop() {
       <div class="empty welcome">
         <h2>"The tray is empty"</h2>
         <p>"Add a rim fragment, and plot or type some points along its edge."</p>
-        <button on.click={desk.add_fragment()}>"Add the first fragment"</button>
+        <button on.click={edits.add_fragment()}>"Add the first fragment"</button>
       </div>
     }
   </div>
