@@ -3,9 +3,11 @@ import random
 import test_tabs { css, open_blank_tab, open_tab }
 import ./geometry/point { Point }
 import ./helpers { add_alike, open_tray, quarter }
-import ./rules/fragment { Name, Spot, most_points }
+import ./rules/fragment { Spot }
 import ./rules/marks { Mark }
-import ./rules/tray { Tray, most_fragments, most_marks }
+import ./rules/names { Name }
+import ./rules/refusal { most_fragments, most_marks, most_points }
+import ./rules/tray { Tray }
 
 with test_tabs
 

@@ -4,9 +4,10 @@ import json
 import test_tabs { BrowserTab, css, open_blank_tab }
 import ./geometry/point { Point }
 import ./geometry/samples { Degrees, Diameter }
-import ./rules/fragment { Fragment, Handles, Name, Spot }
+import ./rules/fragment { Fragment, Handles, Spot }
 import ./rules/grouping { Group, Piece, gather }
 import ./rules/marks { Chains, Kind, Mark }
+import ./rules/names { Name }
 import ./rules/rivals { Rivals }
 import ./rules/tray { Tray }
 

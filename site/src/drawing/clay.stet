@@ -2,7 +2,7 @@
 import random
 import ../geometry/arc { Arc }
 import ../geometry/point { Point }
-import ../rules/fragment { name_key }
+import ../rules/names { name_key }
 import ./camera { trace_arc }
 
 // The wares that are offered as she types. Each has its own color in style.css.

@@ -1,9 +1,10 @@
 import random
 import ../geometry/point { Point }
 import ../helpers { bowl, rim }
-import ./fragment { Coordinate, Fragment, Handles, Name, Spot }
+import ./fragment { Coordinate, Fragment, Handles, Spot }
 import ./lengths { Band }
 import ./measuring { Tolerance }
+import ./names { Name }
 
 fn census_of(sherds: [(Name, F64, F64)]) -> Census {
   var tray = Tray()

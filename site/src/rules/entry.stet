@@ -1,9 +1,10 @@
 // A fragment, and what its points were found to say.
 import ../geometry/arc { Arc }
-import ./fragment { Fragment, name_key }
+import ./fragment { Fragment }
 import ./grouping { Piece }
 import ./lengths { Diameter, Percent }
 import ./measuring { Finding, Measurement, Tolerance, best_arc, measure, rounded }
+import ./names { name_key }
 
 pub type Entry {
   pub readonly fragment: Fragment,

@@ -2,7 +2,8 @@
 import random
 import ../geometry/curve { Circle }
 import ../geometry/point { Point }
-import ./fragment { Fragment, Name, Spot }
+import ./fragment { Fragment, Spot }
+import ./names { Name }
 import ./tray { Tray }
 
 // Each fragment's ware, the diameter of the pot that it came from, and how many degrees it covers.

@@ -1,16 +1,13 @@
 // A fragment as it's entered and saved.
 import json { Json }
-import unicode
 import ../geometry/arc { Arc, Handle }
 import ../geometry/fitting
 import ../geometry/point { Point }
 import ./measuring { Tolerance, in_mm }
-import ./tray { Refusal }
-
-pub const most_points = 200
+import ./names { Name }
+import ./refusal { Refusal, most_points }
 
 pub type Coordinate = Decimal(2) where -1000.0 <= it <= 1000.0, "must be from -1000 to 1000 mm"
-pub type Name = Text where not it.is_blank() and it.size <= 120, "must be a short name"
 
 // A place on the sheet, to a hundredth of a millimeter.
 pub data Spot is Json { x: Coordinate, y: Coordinate }
@@ -107,24 +104,5 @@ fn Fragment.move_handle(edit self, handle: Handle, to: Point) {
   if handles.arc() is not none { @handles = handles }
 }
 
-// Names are the same whatever their case, and whether they're typed in full or half width.
-pub fn name_key(name: Str) -> Text { unicode.name_key(in_usual_width(name)) }
-
-// NFKC on the whole text would also turn ① and ² into digits. So it's only for the full-width and
-// half-width forms, the Roman numerals that a Japanese keyboard gives as one character, and spaces.
-pub fn in_usual_width(text: Str) -> Text {
-  var usual = ""
-  for char in text.chars {
-    if char is '\u{ff01}'..='\u{ffee}' | 'Ⅰ'..='ⅿ' or unicode.category(char) == :space_separator {
-      usual.add(unicode.nfkc("{char}"))
-    } else {
-      usual.push_char(char)
-    }
-  }
-
-  usual
-}
-
-expect name_key("ＳＫ１２　") == name_key("sk12") and name_key("ｽｴ") == name_key("スエ")
 expect Spot.near(Point { x: 1.234, y: -1000.0 }) == Spot { x: 1.23, y: -1000.0 }
 expect Spot.near(Point { x: 1000.01 }) is none

@@ -1,5 +1,4 @@
 import ../helpers { bowl }
-import ./typed_points { read_spot }
 
 fn with_own_arc() -> Fragment {
   var fragment = Fragment { id: 1, label: "A", ware: "Haji", spots: bowl }
@@ -33,32 +32,4 @@ test "an arc is forgotten once there are under three points" {
   expect fragment.handles == with_own_arc().handles
   fragment.remove_point(0)
   expect fragment.handles is none
-}
-
-// Every character of Unicode's first two planes, which have all of its numerals and symbols.
-fn characters() -> List<Char> {
-  List.filled_by(0x20000, code => Char.of(u32(code))).filter_map(c => c)
-}
-
-test "only a digit of full or half width is read as one, in a name or in a coordinate" {
-  set_time_limit(120s)
-  digits = "0123456789０１２３４５６７８９"
-  in_names = characters().filter(c => name_key("{c}").bytes.any(byte => byte.is_digit()))
-  expect in_names.map(c => "{c}").join("") == digits
-  in_numbers = characters().filter(c => (read_spot("1{c}1", "0", 1).x catch _ { 0.0 }) > 100.0)
-  expect in_numbers.map(c => "{c}").join("") == digits
-}
-
-test "names that differ only in width or case are the same, and marked ones aren't" {
-  for (one, other) in [
-    ("ｶﾞｷ", "ガキ"),
-    ("須恵器Ⅱ", "須恵器ii"),
-    ("No.\u{a0}1", "ＮＯ．\u{3000}１"),
-  ] {
-    expect name_key(one) == name_key(other)
-  }
-
-  for (one, other) in [("Ⓐ", "A"), ("㋐", "ア"), ("㊤", "上"), ("Aª", "Aa")] {
-    expect name_key(one) != name_key(other)
-  }
 }

@@ -1,7 +1,8 @@
 // A whole tray's points as CSV, with a row for each point.
 import csv
 import unicode
-import ./fragment { Fragment, Name, Spot, name_key }
+import ./fragment { Fragment, Spot }
+import ./names { Name, name_key }
 import ./tray { Tray }
 import ./typed_points { read_spot }
 

@@ -3,10 +3,10 @@ import csv
 import fields
 import ./census { Census, a_member_is_its_entrys_piece }
 import ./entry { Entry }
-import ./fragment { name_key }
 import ./grouping { copies }
 import ./lengths { Mm, Percent }
 import ./measuring { Reason }
+import ./names { name_key }
 
 // `ware` is as the fragment spells it, and `ware_key` is the same for every spelling of one ware.
 pub data Row {

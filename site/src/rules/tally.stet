@@ -1,8 +1,9 @@
 // The census, sorted by ware.
 import ./census { Census }
 import ./entry { Entry, ware_leaves_the_share_alone }
-import ./fragment { Fragment, name_key }
+import ./fragment { Fragment }
 import ./grouping { Group, copies }
+import ./names { name_key }
 import ./register
 import ./tray { Tray }
 

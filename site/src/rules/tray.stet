@@ -1,11 +1,10 @@
 // Everything that's saved: the fragments, the error that they were measured with, and her marks.
 import json { Json }
-import ./fragment { Fragment, Name, Spot, in_usual_width, most_points, name_key }
+import ./fragment { Fragment, Spot }
 import ./marks { Mark, Sorting, all_hold_in, contradiction, could_all_hold }
 import ./measuring { Tolerance }
-
-pub const most_fragments = 500
-pub const most_marks = 1000
+import ./names { Name, counted_on, name_key, numbered }
+import ./refusal { Refusal, most_fragments, most_marks, most_points }
 
 pub type Tray {
   pub error: Tolerance = 0.5,
@@ -39,29 +38,6 @@ pub spec fn could_be_made(made: [Mark], fragments: [Fragment]) -> Bool {
 pub spec fn is_about(mark: Mark, fragments: [Fragment]) -> Bool {
   mark.ids.size >= 2 and mark.ids.all_distinct(id => id) and every id in mark.ids {
     any fragment in fragments { fragment.id == id }
-  }
-}
-
-pub type Refusal =
-  | tray_is_full
-  | too_many_points
-  | label_is_taken(Text)
-  | too_many_marks
-  | mark_needs_fragments
-  | same_and_different(Text, Text)
-
-pub Refusal is Shown {
-  fn text(self) -> LogLine {
-    match self {
-      :tray_is_full => "A tray holds {most_fragments} fragments at most."
-      :too_many_points => "A fragment can have {most_points} points at most."
-      :label_is_taken(label) => "Another fragment is already labeled {label}."
-      :too_many_marks => "A tray holds {most_marks} marks at most."
-      :mark_needs_fragments =>
-        "A mark has to name two or more fragments, once each, and all of them in the tray."
-      :same_and_different(one, other) =>
-        "That would mark {one} and {other} as both the same vessel and different vessels."
-    }
   }
 }
 
@@ -222,33 +198,6 @@ pub fn Tray.next_label(self) -> Name {
   label
 }
 
-// The most bytes that a Name can have.
-const longest_name = 120
-
-// A label with no closing number is taken for the first. One that outgrows a name gives up the end
-// of its stem.
-fn counted_on(label: Str) -> Name {
-  chars = label.char_list()
-  stem = label.first_chars((chars.find_last_where(char => not is_digit(char)) else -1) + 1)
-  digits = in_usual_width(label[stem.size..])
-  var number = if digits.is_empty() { "2" } else { plus_one(digits) }
-  if chars.last() is some('０'..='９') { number = in_full_width(number) }
-  kept = number.last_bytes(longest_name)
-  "{stem.first_bytes(longest_name - kept.size)}{kept}"
-}
-
-fn is_digit(char: Char) -> Bool { char is '0'..='9' | '０'..='９' }
-
-// This works on the text, which keeps its leading zeros and may be too long for an Int.
-fn plus_one(digits: Str) -> Text {
-  at = digits.bytes.find_last_where(digit => digit != '9') else return "1" + "0".repeat(digits.size)
-  "{digits[..at]}{Char(digits[at] + 1)}{"0".repeat(digits.size - at - 1)}"
-}
-
-fn in_full_width(digits: Str) -> Text {
-  digits.bytes.map(digit => "０１２３４５６７８９".char_list()[digit - '0'].text()).join("")
-}
-
 // A tray as it's written down. It may have been edited by hand, so two of its labels may clash,
 // and its marks may say anything. A tray with no marks is written as it was before there were any.
 pub type SavedTray {
@@ -323,7 +272,7 @@ pub fn SavedTray.open(self) -> Tray {
       }
 
       number += 1
-      label = "{fragment.label.first_bytes(100)} ({number})"
+      label = numbered(fragment.label, number)
     }
 
     _ = taken.add(name_key(label))

@@ -16,74 +16,6 @@ test "no two fragments can have the same label" {
   expect tray.fragments.map(it => "{it.label} {it.ware}") == ["SK12-01 Haji", "sk12-02 Sue"]
 }
 
-fn label_after(labels: [Name]) -> Text {
-  var tray = Tray()
-  for label in labels { _ = tray.add(label, "Haji") }
-  tray.next_label()
-}
-
-test "a new label counts on from the last one, and skips any that are taken" {
-  expect label_after([]) == "No. 1"
-  expect label_after(["SK12-09"]) == "SK12-10"
-  expect label_after(["A08", "A07"]) == "A09"
-  expect label_after(["甕"]) == "甕2"
-}
-
-test "a label that's typed in full width counts on, in the width of its last digit" {
-  expect label_after(["ＳＫ１２－０７"]) == "ＳＫ１２－０８"
-  expect label_after(["土坑３－９"]) == "土坑３－１０"
-  expect label_after(["P1２"]) == "P１３" and label_after(["P１2"]) == "P13"
-  expect label_after(["sk12-08", "ＳＫ１２－０７"]) == "ＳＫ１２－０９"
-  expect label_after(["P①"]) == "P①2" and label_after(["P①９"]) == "P①１０"
-}
-
-type Places = Int where 1 <= it <= 20
-
-// Each digit is in full width if its place, counting from the right, is one of these.
-fn written(number: Int, places: Places, wide: [Places]) -> Text {
-  digits = number.zero_pad(places).char_list()
-  var text = ""
-  for at, digit in digits {
-    is_wide = wide.any(place => place == digits.size - at)
-    text.push_char(
-      if is_wide {
-        "０１２３４５６７８９".char_list()[digit.to_digit(10) else 0]
-      } else {
-        digit
-      }
-    )
-  }
-
-  text
-}
-
-test "any closing number goes up by one, and keeps its zeros and its last digit's width" (
-  drawn: u32,
-  places: Places,
-  wide: List<Places>,
-) {
-  number = each(Int(drawn), Int(drawn) * 1000 + 999)
-  stem = each(Text(""), Text("SK12-"), Text("土坑３－"), Text("①"), "x".repeat(55))
-  all_wide = if wide.any(place => place == 1) {
-    List.filled_by(20, at => Places(at + 1))
-  } else {
-    []
-  }
-
-  expect label_after([stem + written(number, places, wide)])
-    == stem + written(number + 1, places, all_wide)
-}
-
-test "a label is only cut short if its next number wouldn't fit" {
-  expect label_after(["甕".repeat(39) + "８"]) == "甕".repeat(39) + "９"
-  expect label_after(["甕".repeat(39) + "９"]) == "甕".repeat(38) + "１０"
-  expect label_after(["甕".repeat(40)]) == "甕".repeat(39) + "2"
-  expect label_after(["9".repeat(120)]) == "0".repeat(120)
-  expect label_after(["1".repeat(117) + "１"]) == "１".repeat(39) + "２"
-}
-
-test "any label has a next one" (label: Name) { expect label_after([label]) != label }
-
 test "a full tray takes no more" {
   var tray = Tray()
   for number in 0..most_fragments { _ = tray.add("{number}", "Haji") }

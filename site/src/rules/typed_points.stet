@@ -1,6 +1,7 @@
 // Reads points as they're typed, or pasted from a spreadsheet.
 import ../geometry/point { Point }
-import ./fragment { Spot, in_usual_width }
+import ./fragment { Spot }
+import ./names { in_usual_width }
 
 pub type Mistake = not_a_pair(line: Int) | off_the_sheet(line: Int)
 

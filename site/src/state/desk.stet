@@ -5,7 +5,8 @@ import ../rules/census { Census }
 import ../rules/entry { Entry }
 import ../rules/example { is_made_up }
 import ../rules/fragment { Fragment }
-import ../rules/tray { Refusal, Tray }
+import ../rules/refusal { Refusal }
+import ../rules/tray { Tray }
 import ./drags { Control }
 import ./steps { Step }
 import ./store

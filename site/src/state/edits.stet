@@ -1,7 +1,8 @@
 // The edits that take more than a plain `desk.change`.
 import widgets/toasts
 import ../rules/example { is_made_up }
-import ../rules/fragment { Fragment, Name }
+import ../rules/fragment { Fragment }
+import ../rules/names { Name }
 import ./desk
 import ./drags
 import ./store

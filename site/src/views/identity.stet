@@ -5,7 +5,8 @@ import unicode
 import widgets/combobox { Combobox }
 import widgets/toasts
 import ../drawing/clay { Clay }
-import ../rules/fragment { Fragment, Name, name_key }
+import ../rules/fragment { Fragment }
+import ../rules/names { Name, name_key }
 import ../state/desk
 import ../state/edits
 

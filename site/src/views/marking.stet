@@ -1,7 +1,8 @@
 // Where she chooses fragments and marks them, beside the marks that she's made.
 import widgets/combobox { MultiSelect, Option }
-import ../rules/fragment { Fragment, name_key }
+import ../rules/fragment { Fragment }
 import ../rules/marks { Kind, Mark }
+import ../rules/names { name_key }
 import ../state/desk
 import ./mark_list { MarkList }
 

@@ -3,7 +3,7 @@ import icons { Icon }
 import locale
 import extra/data_table { DataTable, FilterOption }
 import ../rules/census { Census }
-import ../rules/fragment { name_key }
+import ../rules/names { name_key }
 import ../rules/register
 import ../rules/tally { tallies }
 import ../state/desk

@@ -5,7 +5,7 @@ import ../helpers {
   bowl, four_marked, lettered, marked, open_mixed_tray, open_on, open_spelled_tray, open_tray,
   points_of, spots,
 }
-import ../rules/fragment { Name }
+import ../rules/names { Name }
 
 with test_tabs
 
