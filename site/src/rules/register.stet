@@ -7,8 +7,10 @@ import ./grouping { copies }
 import ./lengths { Mm, Percent }
 import ./measuring { Reason }
 import ./names { name_key }
+import ./ruling { Verdict }
 
 // `ware` is as the fragment spells it, and `ware_key` is the same for every spelling of one ware.
+// `marks` is one text, such as "same 1; different 2", to sort, search and download.
 pub data Row {
   id: Int,
   label: Text,
@@ -124,12 +126,24 @@ spec fn reports(row: Row, entry: Entry) -> Bool {
   }
 }
 
-// For the id of each fragment that's marked, something like "same 1; different 2".
+// Something like "different 2", or "same 1 (set aside)".
+fn mark_text(verdict: Verdict) -> Text {
+  aside = if verdict.objection is none { "" } else { " (set aside)" }
+  "{verdict.mark.kind.name} {verdict.number}{aside}"
+}
+
+// One fragment's marks, oldest first, for a screen that lays them out one by one.
+pub fn marks_of(census: Census, id: Int) -> List<Text> {
+  census.verdicts.filter_map(verdict => {
+    if verdict.mark.ids.has(id) { some(mark_text(verdict)) } else { none }
+  })
+}
+
+// Each marked fragment's `Row.marks`, by its id. One pass is much quicker than `marks_of` for each.
 fn mark_cells(census: Census) -> Map<Int, Text> {
   var cells = Map<Int, Text>()
   for verdict in census.verdicts {
-    aside = if verdict.objection is none { "" } else { " (set aside)" }
-    text = "{verdict.mark.kind.name} {verdict.number}{aside}"
+    text = mark_text(verdict)
     for id in verdict.mark.ids {
       if edit cells.get(id) is some(cell) { cell.add("; {text}") } else { cells[id] = text }
     }

@@ -42,7 +42,7 @@ pub view RegisterTable() {
         } else if field == "ware_key" {
           {row.ware}
         } else if field == "marks" and row.marks != "" {
-          <Marks text={row.marks}/>
+          <Marks id={row.id}/>
         } else {
           "{@table.cell_text(row, field)}"
         }
@@ -59,10 +59,12 @@ fn ware_options(census: Census) -> List<FilterOption> {
 }
 
 // Each mark is kept on one line with its semicolon, so a line can only break at the space after it.
-view Marks(text: Str) {
-  live marks = text.replace("; ", ";\n").lines().map(mark => Text(mark))
+view Marks(id: Int) {
+  live marks = register.marks_of(desk.census, id)
 
   <span class="marks">
-    for at, mark in @marks key at { <span>{mark}</span>" " }
+    for at, mark in @marks key at {
+      <span>"{mark}{if at + 1 < @marks.size { ";" } else { "" }}"</span>" "
+    }
   </span>
 }
