@@ -3,6 +3,7 @@ import csv
 import unicode
 import ./fragment { Fragment, Spot }
 import ./names { Name, name_key }
+import ./spreadsheet
 import ./tray { Tray }
 import ./typed_points { read_spot }
 
@@ -10,17 +11,14 @@ const headings: List<Text> = ["label", "ware", "x_mm", "y_mm"]
 
 // A fragment that has no points yet gets one row, with no numbers in it.
 pub fn write(tray: Tray) -> Text {
-  var out = csv.Writer.for_people(',', columns: [:words, :words])
-  out.write_row(headings)
-  for fragment in tray.fragments {
-    if fragment.spots.is_empty() { out.write_row([fragment.label, fragment.ware, "", ""]) }
-    for spot in fragment.spots {
-      out.write_row([fragment.label, fragment.ware, "{spot.x}", "{spot.y}"])
+  spreadsheet.write(headings, out => {
+    for fragment in tray.fragments {
+      if fragment.spots.is_empty() { out.write_row([fragment.label, fragment.ware, "", ""]) }
+      for spot in fragment.spots {
+        out.write_row([fragment.label, fragment.ware, "{spot.x}", "{spot.y}"])
+      }
     }
-  }
-
-  // Without this mark, Excel garbles Japanese.
-  "\u{feff}{out.take_text()}"
+  })
 }
 
 pub type Problem = no_headings | unnamed(line: Int) | two_wares(line: Int)

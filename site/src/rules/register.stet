@@ -5,9 +5,10 @@ import ./census { Census, a_member_is_its_entrys_piece }
 import ./entry { Entry }
 import ./grouping { copies }
 import ./lengths { Mm, Percent }
-import ./measuring { Reason }
+import ./measuring { Reason, Tolerance }
 import ./names { name_key }
 import ./ruling { Verdict }
+import ./spreadsheet
 
 // `ware` is as the fragment spells it, and `ware_key` is the same for every spelling of one ware.
 // `marks` is one text, such as "same 1; different 2", to sort, search and download.
@@ -17,6 +18,7 @@ pub data Row {
   ware: Text,
   ware_key: Text,
   finding: Text,
+  error: Tolerance,
   low: Mm? = none,
   high: Mm? = none,
   recorded: Mm? = none,
@@ -102,9 +104,10 @@ spec fn length_in(row: Row, number: Int) -> Int {
 
 // The row has this fragment's names, and what was found for it. An undetermined one has no figures.
 spec fn reports(row: Row, entry: Entry) -> Bool {
-  is_named =
-    (row.id, row.label, row.ware) == (entry.fragment.id, entry.fragment.label, entry.fragment.ware)
-  is_named and row.ware_key == name_key(row.ware) and match entry.finding {
+  is_named = (row.id, row.label, row.ware)
+      == (entry.fragment.id, entry.fragment.label, entry.fragment.ware)
+    and row.ware_key == name_key(row.ware)
+  is_named and row.error == entry.error and match entry.finding {
     :measured(found) => row.finding == "Measured"
       and row.low == found.band.low
       and row.high == found.band.high
@@ -121,6 +124,7 @@ spec fn reports(row: Row, entry: Entry) -> Bool {
         ware: row.ware,
         ware_key: row.ware_key,
         finding: row.finding,
+        error: row.error,
         marks: row.marks,
       }
   }
@@ -159,9 +163,16 @@ fn row_of(entry: Entry, census: Census, cells: Map<Int, Text>) -> Row {
     :undetermined(reason) => "Undetermined: {reason_name(reason)}"
   }
 
-  marks = cells.get(fragment.id) else ""
-  (ware, ware_key) = (fragment.ware, name_key(fragment.ware))
-  named = Row { id: fragment.id, label: fragment.label, ware, ware_key, finding, marks }
+  named = Row {
+    id: fragment.id,
+    label: fragment.label,
+    ware: fragment.ware,
+    ware_key: name_key(fragment.ware),
+    finding,
+    error: entry.error,
+    marks: cells.get(fragment.id) else "",
+  }
+
   piece = entry.piece else return named
   Row {
     ..named,
@@ -174,27 +185,25 @@ fn row_of(entry: Entry, census: Census, cells: Map<Int, Text>) -> Row {
   }
 }
 
+const headings: List<Text> = [
+  "label", "ware", "finding", "error_mm", "narrowest_mm", "widest_mm", "recorded_mm",
+  "rim_length_mm", "share_percent", "vessel", "marks",
+]
+
 pub fn to_csv(census: Census) -> Text {
-  var out = csv.Writer.for_people(',', columns: [:words, :words])
-  out.write_row([
-    "label", "ware", "finding", "error_mm", "narrowest_mm", "widest_mm", "recorded_mm",
-    "rim_length_mm", "share_percent", "vessel", "marks",
-  ])
+  spreadsheet.write(headings, out => {
+    for row in rows(census) { write_row(edit out, row) }
+  })
+}
 
-  cells = mark_cells(census)
-  for entry in census.entries {
-    row = row_of(entry, census, cells)
-    for text in [row.label, row.ware, row.finding, "{entry.error}"] { out.write_cell(text) }
-    for length in [row.low, row.high, row.recorded, row.length] {
-      out.write_cell(length?.text() else "")
-    }
-
-    out.write_cell(row.share?.text() else "")
-    out.write_cell(row.vessel.map(number => "{number}") else "")
-    out.write_cell(row.marks)
-    out.end_row()
+fn write_row(edit out: csv.Writer, row: Row) {
+  for text in [row.label, row.ware, row.finding, "{row.error}"] { out.write_cell(text) }
+  for length in [row.low, row.high, row.recorded, row.length] {
+    out.write_cell(length?.text() else "")
   }
 
-  // Without this mark, Excel garbles Japanese.
-  "\u{feff}{out.take_text()}"
+  out.write_cell(row.share?.text() else "")
+  out.write_cell(row.vessel.map(number => "{number}") else "")
+  out.write_cell(row.marks)
+  out.end_row()
 }
