@@ -4,6 +4,7 @@ import widgets/tabs
 import widgets/toasts
 import widgets/tooltips
 import ./state/desk
+import ./state/downloads
 import ./state/edits
 import ./state/hand
 import ./state/opener
@@ -59,14 +60,9 @@ view Page() {
 }
 
 view UnreadableWarning() {
-  fn download() {
-    text = store.unreadable_text() else return
-    Files.download(Files.from_bytes("unreadable-tray.txt", "text/plain", text))
-  }
-
   <p class="alert warning" role="alert">
     "The tray that was saved in this browser couldn't be read, so this is the example. "
-    <button class="link" on.click={download()}>"Download its text"</button>
+    <button class="link" on.click={downloads.save_unreadable_tray()}>"Download its text"</button>
   </p>
 }
 

@@ -7,6 +7,7 @@ import ../rules/names { name_key }
 import ../rules/register
 import ../rules/tally { tallies }
 import ../state/desk
+import ../state/downloads
 import ../state/screen
 
 pub view RegisterTable() {
@@ -27,11 +28,7 @@ pub view RegisterTable() {
   <section class="register">
     <header>
       <h2>"Register of fragments"</h2>
-      <button
-        on.click={Files.download(
-          Files.from_bytes("register.csv", "text/csv", register.to_csv(desk.census))
-        )}
-      >
+      <button on.click={downloads.save_register()}>
         <Icon name={icons.download}/>"Download as CSV"
       </button>
     </header>

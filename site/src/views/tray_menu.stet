@@ -1,14 +1,13 @@
 // Opening, saving and starting a tray. Each of these is a step that can be undone.
 import browser
 import icons { Icon }
-import json
 import uploads
 import widgets/dialog
 import widgets/menus { Menu, MenuItem }
 import widgets/toasts
 import ../rules/points_file
 import ../rules/tray { SavedTray }
-import ../state/desk
+import ../state/downloads
 import ../state/opener { Question, some_labels }
 
 const largest_file = 8_000_000
@@ -26,10 +25,8 @@ pub view TrayMenu() {
   </uploads.FileButton>
   <Menu class="ghost">
     view label() { "Tray" <Icon name={icons.chevron_down}/> }
-    <MenuItem on.click={save_tray()}>"Save to a file"</MenuItem>
-    <MenuItem on.click={download("points.csv", "text/csv", points_file.write(desk.tray))}>
-      "Download the points as CSV"
-    </MenuItem>
+    <MenuItem on.click={downloads.save_tray()}>"Save to a file"</MenuItem>
+    <MenuItem on.click={downloads.save_points()}>"Download the points as CSV"</MenuItem>
     <MenuItem on.click={opener.open(:empty)}>"Start an empty tray"</MenuItem>
     <MenuItem on.click={opener.open(:example)}>"Open the example"</MenuItem>
   </Menu>
@@ -66,19 +63,11 @@ pub view OpeningQuestion(question: Question) {
     </p>
     <p class="muted">"You can undo it, but not after a reload."</p>
     <div class="confirm-buttons">
-      <button on.click={save_tray()}>"Save this tray to a file"</button>
+      <button on.click={downloads.save_tray()}>"Save this tray to a file"</button>
       <button autofocus on.click={opener.cancel()}>"Cancel"</button>
       <button class="danger" on.click={opener.go_ahead()}>"Go ahead"</button>
     </div>
   </dialog.AlertDialog>
-}
-
-fn save_tray() {
-  download("tray.json", "application/json", json.encode(desk.tray))
-}
-
-fn download(name: Str, content_type: Str, text: Str) {
-  Files.download(Files.from_bytes(name, content_type, text))
 }
 
 action open(file: File) {

@@ -1,5 +1,6 @@
 // The files that the page saves and opens.
 import csv
+import json
 import test_tabs { BrowserTab, css, open_blank_tab }
 import ../helpers {
   bowl, clashing_tray, csv_headings, four_marked, horseshoe_tray, lettered, marked, open_bowl,
