@@ -86,6 +86,11 @@ pub fn Fragment.add_points(edit self, added: [Spot]) {
   @spots.extend(added)
 }
 
+// A place that has a point isn't given another, so a double click plots one.
+pub fn Fragment.plot(edit self, spot: Spot) {
+  if not @spots.has(spot) { @add_points([spot]) }
+}
+
 pub fn Fragment.remove_point(edit self, at: Size) {
   if at < @spots.size { _ = @spots.remove(at) }
 

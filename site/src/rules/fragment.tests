@@ -33,3 +33,9 @@ test "an arc is forgotten once there are under three points" {
   fragment.remove_point(0)
   expect fragment.handles is none
 }
+
+test "a place is plotted once" {
+  var fragment = Fragment { id: 1, label: "A", ware: "Haji" }
+  for spot in [bowl[0], bowl[1], bowl[1], bowl[0], bowl[2]] { fragment.plot(spot) }
+  expect fragment.spots == bowl
+}

@@ -36,10 +36,10 @@ pub fn press(event: PointerEvent) {
   if @gesture is :holding(_) { let_go() }
   lens.pin()
   @pointers.press(event)
-  is_stray = double_click.began_off_sheet(event)
+  double_click.hear_press_on_sheet(event)
   @gesture = if @pointers.count() > 1 {
     :on_paper
-  } else if is_stray {
+  } else if double_click.began_off_sheet(event) {
     :idle
   } else if grip is some(found) {
     pick_up(found, event)
@@ -113,8 +113,7 @@ fn plot(point: Point) {
   spot = Spot.near(Point { x: point.x.round_to(1), y: point.y.round_to(1) })
     else return toasts.show("The sheet ends 1000 mm from its center.", kind: :error)
 
-  // A double click plots one point.
-  desk.change_current(fragment => if not fragment.spots.has(spot) { fragment.add_points([spot]) })
+  desk.change_current(fragment => fragment.plot(spot))
 }
 
 pub fn turn_wheel(event: PointerEvent) {

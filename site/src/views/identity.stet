@@ -8,6 +8,7 @@ import ../drawing/clay { Clay }
 import ../rules/fragment { Fragment }
 import ../rules/names { Name, name_key }
 import ../state/desk
+import ../state/double_click
 import ../state/edits
 
 pub view Identity(fragment: Fragment) {
@@ -18,7 +19,7 @@ pub view Identity(fragment: Fragment) {
       class="ghost icon"
       aria-label="Delete this fragment"
       data-tip="Delete this fragment"
-      on.click={if event.click_count <= 1 { edits.delete_current() }}
+      on.click={if double_click.is_first_click(event) { edits.delete_current() }}
     >
       <Icon name={icons.trash_2}/>
     </button>

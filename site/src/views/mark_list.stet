@@ -14,7 +14,8 @@ table objection_text(objection: Objection) -> Str {
 
 pub view MarkList(verdicts: List<Verdict>, can_remove: Bool = false) {
   <ul class="mark-list" aria-label="Marks, oldest first" tabindex="0">
-    // A removal passes a row to the next mark. The key keeps a double click from removing that too.
+    // A removal would pass its row on to the next mark, with the focus and the Remove button. The
+    // key draws the rows afresh instead, which double_click.stet counts on.
     for verdict in verdicts row_height 40 {
       <MarkRow key={verdicts.size} verdict={verdict} can_remove={can_remove}/>
     }

@@ -5,6 +5,7 @@ import extra/data_table
 import ../rules/fragment { Coordinate, Fragment, Spot }
 import ../rules/typed_points { read_points }
 import ../state/desk
+import ../state/double_click
 import ../state/lens
 
 pub view Points(fragment: Fragment) {
@@ -114,7 +115,11 @@ view RemoveButton(number: Size) {
   <button
     class="ghost icon small"
     aria-label="Remove point {number}"
-    on.click={if event.click_count <= 1 { desk.change_current(it => it.remove_point(number - 1)) }}
+    on.click={
+      if double_click.is_first_click(event) {
+        desk.change_current(it => it.remove_point(number - 1))
+      }
+    }
   >
     <Icon name={icons.x}/>
   </button>
