@@ -37,7 +37,7 @@ fn full_tray() -> List<(Name, Name, List<Spot>)> {
 test "the page works with a full tray, and the most points that a fragment can have" {
   set_time_limit(120s)
   tab = open_tray(full_tray())
-  expect tab.is_visible("500 fragments") and tab.count(css(".mark")) == 200
+  expect tab.is_visible("500 fragments") and tab.count(css(".point")) == 200
   tab.click("Open F1")
   tab.type("Measuring error", "0.6")
   tab.click("Open F0")

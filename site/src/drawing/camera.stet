@@ -47,6 +47,15 @@ pub fn Camera.circle_path(self, circle: Circle) -> Text {
 
 pub fn pair(point: Point) -> Text { "{point.x.to_fixed(2)} {point.y.to_fixed(2)}" }
 
+// An arc with a radius of this many millimeters is as good as straight. Its circle is many times
+// the size of the sheet, and its diameter swings wildly with the least move of a handle.
+const straight_radius = 5000.0
+
+// The circle that an arc is part of, if it's curved enough for that to be drawn or given a figure.
+pub fn circle_to_show(arc: Arc) -> Circle? {
+  if arc.curve() is :circle(circle) and circle.radius < straight_radius { circle } else { none }
+}
+
 // Points along an arc, with no more than this many degrees of turn between them.
 pub fn trace_arc(arc: Arc, degrees: F64 = 1.0) -> List<Point> {
   steps = (arc.turn().abs().to_degrees() / degrees).ceil().to_int_clamped(8, 360)

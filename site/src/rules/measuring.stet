@@ -44,6 +44,11 @@ pub fn measure(points: [Point], tolerance: Tolerance, guide: Arc? = none) -> Fin
   :measured(bound(points, in_mm(tolerance), guide) catch reason { return :undetermined(reason) })
 }
 
+// Whether the arc passes further from a point than the measuring error allows.
+pub fn is_missed(point: Point, arc: Arc, tolerance: Tolerance) -> Bool {
+  not fitting.fits(arc.curve(), [point], in_mm(tolerance))
+}
+
 // The arc that misses the points by least. It takes three points to have one.
 pub fn best_arc(points: [Point], guide: Arc? = none) -> Arc? {
   if has_three(points) { Arc.along(fitting.closest(points), points, guide: guide) } else { none }

@@ -49,7 +49,7 @@ test "a double click plots one point, and a click on a point or a handle changes
   expect tab.is_disabled("Undo")
   point_at(tab, Point { x: 200.0, y: 350.0 })
   tab.double_click(css(sheet))
-  expect tab.count(css(".mark")) == 4
+  expect tab.count(css(".point")) == 4
 }
 
 test "dragging a handle bends the arc, leaves the band alone, and is one step to undo" {
@@ -220,10 +220,10 @@ test "whatever interrupts a drag that ends off the sheet, what's shown is saved,
   tab.finger_up()
   if saved_tray(tab).fragments.is_empty() { tab.click("New fragment") }
   open = copy (saved_tray(tab).labeled(tab.value("Label")) else panic("what's open is saved"))
-  expect tab.count(css(".mark")) == open.spots.size
+  expect tab.count(css(".point")) == open.spots.size
   for at, spot in open.spots { expect tab.value("x of point {at + 1}") == "{spot.x}" }
   click_at(tab, Point { x: 500.0, y: 350.0 })
-  expect tab.count(css(".mark")) == open.spots.size + 1
+  expect tab.count(css(".point")) == open.spots.size + 1
 }
 
 test "the button zooms, 0 puts it back, the wheel alone doesn't zoom, and none of that is a step" {

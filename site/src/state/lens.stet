@@ -1,6 +1,6 @@
 // Which part of the sheet the bench shows.
 import extra/gestures { Motion, Placement }
-import ../drawing/camera { Camera, Frame, trace_arc }
+import ../drawing/camera { Camera, Frame }
 import ../drawing/clay
 import ../geometry/point { Point }
 import ../rules/entry { Entry }

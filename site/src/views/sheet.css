@@ -8,8 +8,8 @@ svg { position: relative; display: block; width: 100%; cursor: crosshair; touch-
 .rest { fill: none; stroke: var(--ink); stroke-width: 1.2; stroke-dasharray: 5 5 }
 .arc { fill: none; stroke: var(--ink); stroke-width: 2; stroke-linecap: round }
 
-.mark { color: var(--foreground) }
-.mark.missed { color: var(--miss) }
+.point { color: var(--foreground) }
+.point.missed { color: var(--miss) }
 .error { fill: var(--paper); fill-opacity: .55; stroke: currentColor; stroke-width: .8 }
 .dot { fill: currentColor }
 
@@ -17,8 +17,8 @@ svg { position: relative; display: block; width: 100%; cursor: crosshair; touch-
 .head { fill: var(--ink); stroke: var(--paper); stroke-width: 2 }
 
 .reach { fill: transparent; stroke-width: 2 }
-.mark, .knob { cursor: grab; outline: none }
-.mark:hover .reach, .knob:hover .reach { fill: var(--ink); fill-opacity: .14 }
-.mark:focus .reach, .knob:focus-visible .reach { stroke: var(--ink) }
+.point, .knob { cursor: grab; outline: none }
+.point:hover .reach, .knob:hover .reach { fill: var(--ink); fill-opacity: .14 }
+.point:focus .reach, .knob:focus-visible .reach { stroke: var(--ink) }
 svg:focus { outline: none }
 svg:focus-visible { outline: 2px solid var(--ink); outline-offset: -2px }

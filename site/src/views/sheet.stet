@@ -1,9 +1,8 @@
 // The sheet on which a fragment is plotted and its arc is fitted.
-import ../drawing/camera { trace_arc }
+import ../drawing/camera { circle_to_show, trace_arc }
 import ../drawing/clay { Clay }
 import ../geometry/arc { Arc, Handle }
 import ../geometry/curve { Circle, Curve, Line }
-import ../geometry/fitting
 import ../geometry/point { Point }
 import ../rules/entry { Entry }
 import ../rules/fragment { Grip }
@@ -41,9 +40,8 @@ pub view Sheet(entry: Entry, arc: Arc?) {
       <AllowedCircles entry={entry}/>
       if arc is some(fitted) { <FittedArc arc={fitted}/> }
       for at, point in @points key at {
-        is_missed =
-          arc is some(fitted) and not fitting.fits(fitted.curve(), [point], in_mm(entry.error))
-        <Mark at={at} point={point} error={in_mm(entry.error)} is_missed={is_missed}/>
+        is_missed = arc is some(fitted) and measuring.is_missed(point, fitted, entry.error)
+        <PlottedPoint at={at} point={point} error={in_mm(entry.error)} is_missed={is_missed}/>
       }
       if arc is some(fitted) {
         for handle in Handle.all { <Knob arc={fitted} handle={handle}/> }
@@ -84,19 +82,19 @@ fn side_of(line: Line, inside: Point) -> List<Point> {
 }
 
 view FittedArc(arc: Arc) {
-  if arc.curve() is :circle(circle) and circle.radius < 5000.0 {
+  if circle_to_show(arc) is some(circle) {
     <path class="rest" d={lens.camera.circle_path(circle)}/>
   }
   <path class="arc" d={lens.camera.path(trace_arc(arc))}/>
 }
 
-view Mark(at: Size, point: Point, error: F64, is_missed: Bool) {
+view PlottedPoint(at: Size, point: Point, error: F64, is_missed: Bool) {
   <Grabbable
     grip={:point(at)}
     point={point}
     name="Point {at + 1}"
     id="point-{at + 1}"
-    class="mark"
+    class="point"
     class.missed={is_missed}
   >
     <circle class="reach" r="10"/>
@@ -129,6 +127,8 @@ view Knob(arc: Arc, handle: Handle) {
   </Grabbable>
 }
 
+// The `on.pointermove` is empty, but it's needed. An element that has both it and `on.pointerdown`
+// keeps hold of the pointer, even off the sheet, and its moves then bubble to the sheet's handler.
 view Grabbable(grip: Grip, point: Point, name: Str, children: view(), ...g) {
   <g
     transform="translate({camera.pair(lens.camera.show(point))})"
