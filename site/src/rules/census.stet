@@ -12,7 +12,7 @@ pub type Census {
   pub readonly verdicts: List<Verdict>,
   pub readonly groups: List<Group>,
   pub readonly rivals: Rivals,
-  lower_end: Int,
+  floor: Int,
 }
   claim @entries.all_distinct(entry => entry.fragment.id)
 
@@ -32,8 +32,8 @@ pub type Census {
   claim keep_the_marks(@groups, @verdicts)
   claim are_distinct(@groups, @rivals) and @rivals.follow(@verdicts)
 
-  claim covers_each_mark(@lower_end, measurable(@entries), @verdicts)
-  claim none_has_under(measurable(@entries), @verdicts, @lower_end)
+  claim covers_each_mark(@floor, measurable(@entries), @verdicts)
+  claim none_has_under(measurable(@entries), @verdicts, @floor)
 
 pub spec fn measurable(entries: [Entry]) -> [Piece] { entries.filter_map(entry => entry.piece) }
 
@@ -63,7 +63,7 @@ pub fn Census.of(tray: Tray) -> Census {
   rivals = Rivals(tray.marks, chains)
   proof they_follow_the_verdicts(rivals, tray.marks, verdicts)
   Count { groups, floor } = Count.of(pieces, verdicts, rivals)
-  Census { entries, verdicts, groups, rivals, lower_end: floor }
+  Census { entries, verdicts, groups, rivals, floor }
 }
 
 fn pieces_of(entries: [Entry]) -> List<Piece> {
@@ -93,8 +93,8 @@ fn pieces_of(entries: [Entry]) -> List<Piece> {
   pieces
 }
 
-// The fewest vessels that there could be. It's under `groups.size` only if the search was cut
-// short.
+// The fewest vessels that there could be, which the page calls the count's lower end. It's under
+// `groups.size` only if the search was cut short.
 pub fn Census.floor(self) -> Int {
   // No grouping that keeps the rules and the marks in force has fewer vessels.
   claim none_has_under(measurable(@entries), @verdicts, result)
@@ -110,8 +110,8 @@ pub fn Census.floor(self) -> Int {
     its_group_has_it(self, piece)
   }
 
-  proof fewest.groups_are_a_grouping(@groups, measurable(@entries), @verdicts, @lower_end)
-  @lower_end
+  proof fewest.groups_are_a_grouping(@groups, measurable(@entries), @verdicts, @floor)
+  @floor
 }
 
 pub proof fn a_member_is_its_entrys_piece(census: Census, entry_at: Int, group_at: Int) {

@@ -65,7 +65,7 @@ pub fn Count.of(
   floor = proposal.floors.values().sum()
   proof the_floor_carries_over(pieces, verdicts, rivals, lots, wholes, floor)
 
-  ranks = improved(proposal, lots, rivals)
+  ranks = ranks_of_chains(proposal, lots, rivals)
   in_order = lots.sorted_by(lot => ranks[chain_of(lot, rivals)])
   groups = gather(in_order, rivals)
   prove every id: Int { places(groups, id) == copies(pieces, id) <= 1 } by {
@@ -122,9 +122,10 @@ fn lots_of(pieces: [Piece], rivals: Rivals) -> List<Group> {
   lots
 }
 
-// A search that's cut short may have filled its rims before it came to the lots that need one each.
-// So a ware's lots with the most rivals go first, if that makes fewer groups.
-fn improved(proposal: Proposal, lots: [Group], rivals: Rivals) -> Map<Int, Int> {
+// Each lot's place in the order to gather them, by its chain's number. That's mostly the
+// proposal's. But a search that's cut short may have filled its rims before it came to the lots
+// that need one each. So a ware's lots with the most rivals go first, if that makes fewer groups.
+fn ranks_of_chains(proposal: Proposal, lots: [Group], rivals: Rivals) -> Map<Int, Int> {
   var ranks = Map<Int, Int>()
   in_order = lots.sorted_by(lot => proposal.ranks[chain_of(lot, rivals)])
   for ware, proposed in in_order.group_by(lot => lot.ware) {

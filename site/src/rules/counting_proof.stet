@@ -274,7 +274,7 @@ proof fn gathered_lots_stay_whole(groups: [Group], lots: [Group], pieces: [Piece
 }
 
 proof fn rivals_have_two_vessels(groups: [Group], rivals: Rivals, first: Size, second: Size) {
-  require have_no_rivals_within(groups, rivals) and rivals.has(first, second)
+  require have_no_rivals_within(groups, rivals) and rivals.keep_chains_apart(first, second)
 
   claim vessel_of(first, groups, rivals) != vessel_of(second, groups, rivals)
 
@@ -309,7 +309,7 @@ proof fn the_groups_keep_the_marks(groups: List<Group>, verdicts: [Verdict], riv
   sorting = sorting_of(groups, rivals)
   prove every one, first in rivals.chains.numbers {
     every other, second in rivals.chains.numbers {
-      if rivals.has(first, second) { sorting.get(one) != sorting.get(other) }
+      if rivals.keep_chains_apart(first, second) { sorting.get(one) != sorting.get(other) }
     }
   } by {
     rivals_have_two_vessels(groups, rivals, first, second)

@@ -64,7 +64,7 @@ pub proof fn groups_are_a_grouping(
 
 pub spec fn Pot.keeps_the_rules(self, rivals: Rivals) -> Bool {
   @is_possible() and every one in @pieces {
-    every other in @pieces { not rivals.has(one.id, other.id) }
+    every other in @pieces { not rivals.keep_chains_apart(one.id, other.id) }
   }
 }
 

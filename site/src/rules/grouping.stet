@@ -55,7 +55,7 @@ pub fn Group.admits(self, other: Group) -> Bool {
 }
 
 pub fn Group.is_rival_of(self, other: Group, rivals: Rivals) -> Bool {
-  @pieces.any(own => other.pieces.any(piece => rivals.keep_apart(own.id, piece.id)))
+  @pieces.any(own => other.pieces.any(piece => rivals.keep_fragments_apart(own.id, piece.id)))
 }
 
 fn Group.add(edit self, added: Group) {

@@ -3,7 +3,7 @@ import ../geometry/arc { Arc }
 import ../geometry/curve { Circle, Curve }
 import ../geometry/fitting
 import ../geometry/point { Point }
-import ./lengths { Band, Diameter, Length, Mm, circumference, to_float, widest_rim }
+import ./lengths { Band, Length, Mm, circumference, to_float, widest_rim }
 
 // How far from the true edge a point may have been put, in millimeters.
 pub type Tolerance = Decimal(2) where 0.05 <= it <= 5.0, "must be from 0.05 to 5 mm"

@@ -29,7 +29,7 @@ pub fn Rivals.new(marks: [Mark], chains: Chains) -> Rivals {
   claim identical(result.chains, chains)
   claim every one: Int {
     every other: Int {
-      result.has(one, other) == are_marked_apart(marks, chains, one, other)
+      result.keep_chains_apart(one, other) == are_marked_apart(marks, chains, one, other)
     }
   }
 
@@ -108,24 +108,23 @@ fn is_set(table: [List<Bool>], row: Int, column: Int) -> Bool {
   0 <= row < table.size and 0 <= column < table[row].size and table[row][column]
 }
 
-pub fn Rivals.has(self, one: Int, other: Int) -> Bool { is_set(@table, one, other) }
+pub fn Rivals.keep_chains_apart(self, one: Int, other: Int) -> Bool { is_set(@table, one, other) }
 
 pub fn Rivals.count(self, chain: Int) -> Int { @table[chain].count(is_rival => is_rival) }
 
 // A number for the largest different-vessels mark that a chain is in.
 pub fn Rivals.largest_mark(self, chain: Int) -> Int? { try @largest.get(chain) }
 
-// This takes the ids of two fragments, and not their chains' numbers.
-pub fn Rivals.keep_apart(self, one: Int, other: Int) -> Bool {
-  @chains.numbers.get(one) is some(first)
-    and @chains.numbers.get(other) is some(second)
-    and @has(first, second)
+pub fn Rivals.keep_fragments_apart(self, one_id: Int, other_id: Int) -> Bool {
+  @chains.numbers.get(one_id) is some(first)
+    and @chains.numbers.get(other_id) is some(second)
+    and @keep_chains_apart(first, second)
 }
 
 pub spec fn Rivals.are_apart_in(self, sorting: Sorting) -> Bool {
   every one, first in @chains.numbers {
     every other, second in @chains.numbers {
-      if @has(first, second) { sorting.get(one) != sorting.get(other) }
+      if @keep_chains_apart(first, second) { sorting.get(one) != sorting.get(other) }
     }
   }
 }
@@ -151,7 +150,7 @@ pub proof fn they_follow_the_verdicts(rivals: Rivals, marks: [Mark], verdicts: [
 
   require every one: Int {
     every other: Int {
-      rivals.has(one, other) == are_marked_apart(marks, rivals.chains, one, other)
+      rivals.keep_chains_apart(one, other) == are_marked_apart(marks, rivals.chains, one, other)
     }
   }
 
@@ -180,7 +179,7 @@ proof fn a_mark_holds(rivals: Rivals, marks: [Mark], mark: Mark, sorting: Sortin
   require rivals.chains.are_whole_in(sorting) and rivals.are_apart_in(sorting)
   require every one: Int {
     every other: Int {
-      rivals.has(one, other) == are_marked_apart(marks, rivals.chains, one, other)
+      rivals.keep_chains_apart(one, other) == are_marked_apart(marks, rivals.chains, one, other)
     }
   }
 

@@ -51,7 +51,7 @@ data Rim { opener: Size, diameter: Mm, room: Mm, ids: List<Int> }
 fn Rim.takes(self, piece: Piece, rivals: Rivals) -> Bool {
   piece.band.has(@diameter)
     and piece.length <= @room
-    and not @ids.any(id => rivals.has(piece.id, id))
+    and not @ids.any(id => rivals.keep_chains_apart(piece.id, id))
 }
 
 // A seat is a position in `rims`, and `seats` has one for each piece.

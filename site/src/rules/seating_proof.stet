@@ -49,7 +49,7 @@ spec fn length_for(pot: Pot, rest: [Piece]) -> Int {
 spec fn stands_for(rim: Rim, pot: Pot, rest: [Piece], rivals: Rivals) -> Bool {
   length_for(pot, rest) <= rim.room.units and every piece in rest {
     if pot.pieces.has(piece) {
-      piece.band.has(rim.diameter) and rim.ids.all(id => not rivals.has(piece.id, id))
+      piece.band.has(rim.diameter) and rim.ids.all(id => not rivals.keep_chains_apart(piece.id, id))
     }
   }
 }
