@@ -2,7 +2,7 @@ import json
 import random
 import test_tabs { css, open_blank_tab, open_tab }
 import ./geometry/point { Point }
-import ./helpers { add_alike, open_tray, quarter }
+import ./helpers { add_alike, open_tray, quarter, show_vessels, shown_eve }
 import ./rules/fragment { Spot }
 import ./rules/marks { Mark }
 import ./rules/names { Name }
@@ -18,6 +18,28 @@ test "a first visit opens on the example tray, with its first fragment chosen" {
   expect tab.count(css(".tray .undetermined")) == 2
   tab.click("Open SK12-06")
   expect tab.texts(css(".tray [aria-current=true]")) == ["SK12-06 Haji Undetermined"]
+}
+
+test "README.md's example runs as it's shown" {
+  tab = open_tab("/")
+  tab.click("Start your own")
+  for (button, points, band) in [
+    ("Add the first fragment", "-35.5, 35.5\n0, 50.2\n35.5, 35.5", "95.0–106.6 mm"),
+    ("New fragment", "-36.49, 36.49\n0, 51.6\n36.49, 36.49", "97.8–109.4 mm"),
+    ("New fragment", "-42.64, 42.64\n0, 60.3\n42.64, 42.64", "115.1–126.7 mm"),
+  ] {
+    tab.click(button)
+    tab.paste("Type or paste points", points)
+    tab.click("Add points")
+    expect tab.texts(css(".figure")) == [Text(band), "25.0%"]
+  }
+
+  show_vessels(tab)
+  expect tab.is_visible("At least 2 vessels") and shown_eve(tab) == "0.75"
+  expect tab.texts(css(".shelf small")) == ["102 mm · 49.9%", "121 mm · 24.9%"]
+  tab.click("All Haji")
+  tab.click("Different vessels")
+  expect tab.is_visible("At least 3 vessels")
 }
 
 // Rims of many sizes, whose points are each a little off.
@@ -62,7 +84,7 @@ test "the page works with a full tray, and the most marks that it can have" {
     json.encode(tray).replace(`"next_id"`, `"marks":` + json.encode(pairs) + `,"next_id"`),
   )
   tab.visit("/")
-  helpers.show_vessels(tab)
+  show_vessels(tab)
   for _ in 0..2 {
     tab.click("All Haji")
     tab.click("Different vessels")
