@@ -143,8 +143,9 @@ pub fn open_mixed_tray() -> BrowserTab {
 
 // Five like fragments of three wares, one of which is spelled in three ways.
 pub fn open_spelled_tray() -> BrowserTab {
-  wares: List<(Name, Name)> =
-    [("A", "Sue"), ("B", "Ｈａｊｉ"), ("C", "Haji"), ("D", "Bizen"), ("E", "haji")]
+  wares: List<(Name, Name)> = [
+    ("A", "Sue"), ("B", "Ｈａｊｉ"), ("C", "Haji"), ("D", "Bizen"), ("E", "haji"),
+  ]
   open_tray(wares.map(((label, ware)) => (label, ware, points_of('P'))))
 }
 
